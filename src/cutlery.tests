@@ -1,0 +1,37 @@
+test "a request takes a spare copy, or else joins the queue" {
+  var cutlery = Cutlery()
+  for seat in [3, 3, 1] { cutlery.request(seat, :nutcracker) }
+  expect cutlery.supply(:nutcracker).held == [0, 0, 0, 2, 0]
+  expect cutlery.awaited(1) == :nutcracker
+  expect not cutlery.is_waiting(3)
+  expect cutlery.supply(:fork).spare == 4
+}
+
+test "a queue is served in order of arrival, and not of seats" {
+  var cutlery = Cutlery()
+  for seat in [0, 0, 4, 2, 1] { cutlery.request(seat, :nutcracker) }
+  expect cutlery.give_up_all(0).map(handover => handover.to) == [4, 2]
+  expect cutlery.supply(:nutcracker).queue == [1]
+
+  // Whoever has just put it down goes to the back.
+  cutlery.request(0, :nutcracker)
+  expect cutlery.give_up_all(2) == [Handover { utensil: :nutcracker, to: 1 }]
+}
+
+test "giving up leaves the middle of a queue, and returns what nobody waits for" {
+  var cutlery = Cutlery()
+  cutlery.request(2, :spoon)
+  for seat in [0, 0, 4, 2, 1] { cutlery.request(seat, :nutcracker) }
+  expect cutlery.give_up_all(2) == []
+  expect cutlery.supply(:nutcracker).queue == [4, 1]
+  expect cutlery.supply(:spoon).spare == 3
+}
+
+test "a dish needs every copy on its card, and extras do no harm" {
+  var cutlery = Cutlery()
+  cutlery.request(0, :fork)
+  cutlery.request(0, :spoon)
+  expect not cutlery.is_equipped(0, :spaghetti)
+  cutlery.request(0, :fork)
+  expect cutlery.is_equipped(0, :spaghetti)
+}
