@@ -7,6 +7,11 @@ pub type Cutlery { forks: Supply, spoons: Supply, nutcrackers: Supply }
   claim @forks.copies == Utensil.fork.copies
   claim @spoons.copies == Utensil.spoon.copies
   claim @nutcrackers.copies == Utensil.nutcracker.copies
+  // Nobody is in two queues.
+  claim every seat in 0..seat_count {
+    Int(@forks.queue.has(seat)) + Int(@spoons.queue.has(seat)) + Int(@nutcrackers.queue.has(seat))
+      <= 1
+  }
 
 // A utensil that went to the front of its queue.
 pub data Handover { utensil: Utensil, to: Seat }
