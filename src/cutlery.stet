@@ -59,6 +59,8 @@ pub fn Cutlery.is_equipped(self, seat: Seat, dish: Dish) -> Bool {
 pub fn Cutlery.request(edit self, seat: Seat, utensil: Utensil) {
   require not @is_waiting(seat)
 
+  claim only_adds_to(old self, self, seat)
+
   match utensil {
     :fork => @forks.request(seat)
     :spoon => @spoons.request(seat)
@@ -69,7 +71,9 @@ pub fn Cutlery.request(edit self, seat: Seat, utensil: Utensil) {
 // The diner leaves any queue that they're in, and puts down everything that they hold.
 pub fn Cutlery.give_up_all(edit self, seat: Seat) -> List<Handover> {
   claim not @is_waiting(seat)
-  claim every utensil: Utensil { @supply(utensil).held[seat] == 0 }
+  claim every utensil: Utensil {
+    is_given_up((old self).supply(utensil), @supply(utensil), seat)
+  }
 
   forks = give_up(edit @forks, :fork, seat)
   spoons = give_up(edit @spoons, :spoon, seat)
@@ -78,6 +82,37 @@ pub fn Cutlery.give_up_all(edit self, seat: Seat) -> List<Handover> {
 }
 
 fn give_up(edit supply: Supply, utensil: Utensil, seat: Seat) -> List<Handover> {
+  claim is_given_up(old supply, supply, seat)
+
   supply.leave_queue(seat)
   supply.release(seat).map(to => Handover { utensil, to })
+}
+
+// The diner loses no utensil, and nobody else's hand or wait changes.
+pub spec fn only_adds_to(before: Cutlery, after: Cutlery, seat: Seat) -> Bool {
+  every utensil: Utensil {
+    every other in 0..seat_count {
+      was = before.supply(utensil)
+      now = after.supply(utensil)
+      if other == seat {
+        now.held[seat] >= was.held[seat]
+      } else {
+        now.held[other] == was.held[other] and now.queue.has(other) == was.queue.has(other)
+      }
+    }
+  }
+}
+
+// The diner has no copy and no place in the queue. Nobody has joined the queue, and anyone else who
+// left it got one copy. The diner's other copies are on the table.
+pub spec fn is_given_up(before: Supply, after: Supply, seat: Seat) -> Bool {
+  after.held[seat] == 0
+    and not after.queue.has(seat)
+    and after.copies == before.copies
+    and after.spare >= before.spare
+    and after.spare - before.spare + before.queue.size - after.queue.size >= before.held[seat]
+    and every other in 0..seat_count {
+      served = Int(before.queue.has(other)) - Int(after.queue.has(other))
+      other == seat or (served >= 0 and after.held[other] == before.held[other] + served)
+    }
 }

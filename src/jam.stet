@@ -2,9 +2,10 @@
 //
 // A ring of diners who wait for each other isn't enough, since someone outside the ring may hold
 // another copy of what they want.
-import ./cutlery { Cutlery }
+import ./cutlery { Cutlery, is_given_up, only_adds_to }
 import ./menu { Utensil }
 import ./seat { Seat, seat_count }
+import ./supply { Supply }
 
 // Whether each seat is a member.
 pub type Group = [Bool; seat_count]
@@ -15,16 +16,17 @@ pub const nobody: Group = [false; seat_count]
 pub spec fn is_stuck(cutlery: Cutlery, group: Group) -> Bool {
   every seat in 0..seat_count {
     if group[seat] {
-      any utensil: Utensil {
-        cutlery.supply(utensil).queue.has(seat) and holds_every_copy(cutlery, group, utensil)
-      }
+      waits_on(cutlery.supply(:fork), seat, group)
+        or waits_on(cutlery.supply(:spoon), seat, group)
+        or waits_on(cutlery.supply(:nutcracker), seat, group)
     }
   }
 }
 
-spec fn holds_every_copy(cutlery: Cutlery, group: Group, utensil: Utensil) -> Bool {
-  supply = cutlery.supply(utensil)
-  supply.spare == 0 and every seat in 0..seat_count { group[seat] or supply.held[seat] == 0 }
+spec fn waits_on(supply: Supply, seat: Seat, group: Group) -> Bool {
+  supply.queue.has(seat)
+    and supply.spare == 0
+    and every holder in 0..seat_count { group[holder] or supply.held[holder] == 0 }
 }
 
 // Starts with everyone, and lets diners finish one at a time until no more can.
@@ -71,4 +73,20 @@ fn can_finish(cutlery: Cutlery, unfinished: Group, seat: Seat) -> Bool {
   any holder in 0..seat_count {
     not unfinished[holder] and cutlery.supply(awaited).held[holder] > 0
   }
+}
+
+// A request makes no difference to a group that the diner isn't in.
+pub proof fn outsider_requests(before: Cutlery, after: Cutlery, seat: Seat, group: Group) {
+  require only_adds_to(before, after, seat)
+
+  claim if not group[seat] { is_stuck(after, group) == is_stuck(before, group) }
+}
+
+// Giving up utensils gets no group stuck, and frees none that the diner isn't in.
+pub proof fn diner_gives_up(before: Cutlery, after: Cutlery, seat: Seat, group: Group) {
+  require every utensil: Utensil {
+    is_given_up(before.supply(utensil), after.supply(utensil), seat)
+  }
+
+  claim is_stuck(after, group) == (is_stuck(before, group) and not group[seat])
 }
