@@ -1,0 +1,121 @@
+// What every player can see, which is the cutlery and the patience tokens, and how each action
+// changes them.
+import ./cutlery { Cutlery, Handover, is_given_up, only_adds_to }
+import ./jam { Group, is_stuck, nobody }
+import ./menu { Dish, Utensil }
+import ./seat { Seat, seat_count }
+
+pub const starting_tokens = 20
+pub const jam_fine = 5
+
+pub type Board {
+  pub readonly cutlery: Cutlery,
+  pub readonly tokens: [Int; seat_count],  // A diner may go into debt, so waiting is never free.
+}
+  // No jam is ever left standing.
+  claim every group: Group {
+    if is_stuck(@cutlery, group) { group == nobody }
+  }
+
+pub type Outcome =
+  | took(Utensil)
+  | queued(utensil: Utensil, place: Size)
+  | jammed(utensil: Utensil, stuck: Group, handovers: List<Handover>)
+  | ate(dish: Dish, handovers: List<Handover>)
+
+// A turn that a diner spent in a queue, paying a token to each of `holders`.
+pub data Wait { seat: Seat, utensil: Utensil, holders: Group }
+
+pub fn Board.new() -> Board {
+  Board { cutlery: Cutlery(), tokens: [starting_tokens; seat_count] }
+}
+
+pub fn Board.request(edit self, seat: Seat, utensil: Utensil) -> Outcome {
+  require not @cutlery.is_waiting(seat)
+
+  // A jam is declared exactly when the request leaves a group stuck, and the diner is one of them.
+  claim if result is :jammed(_, stuck, _) {
+    stuck == jam_after(old @cutlery, seat, utensil) and stuck[seat]
+  } else {
+    jam_after(old @cutlery, seat, utensil) == nobody and only_adds_to(old @cutlery, @cutlery, seat)
+  }
+
+  // Only that diner is fined, and only for a jam.
+  claim every other in 0..seat_count {
+    fine = if other == seat and result is :jammed(_, _, _) { jam_fine } else { 0 }
+    @tokens[other] == (old @tokens)[other] - fine
+  }
+
+  @cutlery.request(seat, utensil)
+  spec requested = @cutlery
+  prove every group: Group {
+    if is_stuck(requested, group) { group[seat] or group == nobody }
+  } by {
+    jam.outsider_requests(old @cutlery, requested, seat, group)
+  }
+
+  stuck = jam.find(@cutlery)
+  if stuck == nobody {
+    place = @cutlery.supply(utensil).queue.size
+    return if place == 0 { :took(utensil) } else { :queued(utensil, place) }
+  }
+
+  @tokens[seat] -= jam_fine
+  handovers = @cutlery.give_up_all(seat)
+  prove every group: Group {
+    if is_stuck(@cutlery, group) { group == nobody }
+  } by {
+    jam.diner_gives_up(requested, @cutlery, seat, group)
+  }
+
+  :jammed(utensil, stuck, handovers)
+}
+
+// Who would be stuck if the diner made this request.
+pub fn jam_after(take cutlery: Cutlery, seat: Seat, utensil: Utensil) -> Group {
+  require not cutlery.is_waiting(seat)
+
+  cutlery.request(seat, utensil)
+  jam.find(cutlery)
+}
+
+pub fn Board.eat(edit self, seat: Seat, dish: Dish) -> Outcome {
+  claim every utensil: Utensil {
+    is_given_up((old @cutlery).supply(utensil), @cutlery.supply(utensil), seat)
+  }
+
+  claim every other in 0..seat_count {
+    @tokens[other] == (old @tokens)[other] + if other == seat { dish.worth } else { 0 }
+  }
+
+  @tokens[seat] += dish.worth
+  handovers = @cutlery.give_up_all(seat)
+  prove every group: Group {
+    if is_stuck(@cutlery, group) { group == nobody }
+  } by {
+    jam.diner_gives_up(old @cutlery, @cutlery, seat, group)
+  }
+
+  :ate(dish, handovers)
+}
+
+pub fn Board.wait(edit self, seat: Seat, utensil: Utensil) -> Wait {
+  // Each other holder collects one token, and the waiting diner pays exactly what they collect.
+  claim every other in 0..seat_count {
+    is_holder = @cutlery.supply(utensil).held[other] > 0
+    other == seat or @tokens[other] == (old @tokens)[other] + Int(is_holder)
+  }
+
+  claim @tokens.sum() == (old @tokens).sum()
+  claim @cutlery == old @cutlery
+
+  var holders = nobody
+  for holder, count in @cutlery.supply(utensil).held {
+    if holder == seat or count == 0 { continue }
+    holders[holder] = true
+    @tokens[seat] -= 1
+    @tokens[holder] += 1
+  }
+
+  Wait { seat, utensil, holders }
+}
