@@ -31,7 +31,7 @@ pub fn Board.new() -> Board {
 }
 
 pub fn Board.request(edit self, seat: Seat, utensil: Utensil) -> Outcome {
-  require not @cutlery.is_waiting(seat)
+  proved require not @cutlery.is_waiting(seat)
 
   // A jam is declared exactly when the request leaves a group stuck, and the diner is one of them.
   claim if result is :jammed(_, stuck, _) {
@@ -73,7 +73,7 @@ pub fn Board.request(edit self, seat: Seat, utensil: Utensil) -> Outcome {
 
 // Who would be stuck if the diner made this request.
 pub fn jam_after(take cutlery: Cutlery, seat: Seat, utensil: Utensil) -> Group {
-  require not cutlery.is_waiting(seat)
+  proved require not cutlery.is_waiting(seat)
 
   cutlery.request(seat, utensil)
   jam.find(cutlery)

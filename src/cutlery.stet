@@ -57,7 +57,7 @@ pub fn Cutlery.is_equipped(self, seat: Seat, dish: Dish) -> Bool {
 }
 
 pub fn Cutlery.request(edit self, seat: Seat, utensil: Utensil) {
-  require not @is_waiting(seat)
+  proved require not @is_waiting(seat)
 
   claim only_adds_to(old self, self, seat)
 

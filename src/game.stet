@@ -1,0 +1,125 @@
+// One game: the turns, the secret cards, and which moves are allowed.
+import random { Rng }
+import ./board { Board, Outcome, Wait }
+import ./menu { Dish, Utensil }
+import ./seat { Seat, all_seats, seat_count }
+
+pub const round_count = 20
+const turn_count = round_count * seat_count
+const cards_per_dish = 3
+
+pub type Cards = [Dish; 2]
+
+pub type Game {
+  pub readonly board: Board,
+  turns_taken: Size = 0,
+  cards: [Cards; seat_count],  // Other modules can only see these through `view`.
+  deck: List<Dish>,            // The first is on top.
+}
+  // The turn never rests with a diner who is in a queue.
+  claim if diner_at(@turns_taken) is some(seat) { not @board.cutlery.is_waiting(seat) }
+
+pub type Move = request(Utensil) | eat(Dish)
+
+pub type Refusal = not_your_turn | holds_every_copy(Utensil) | no_card(Dish) | not_equipped(Dish)
+
+// What a move did, which everyone may know. `waits` are the turns that then passed in queues.
+pub data Report { seat: Seat, outcome: Outcome, waits: List<Wait> }
+
+// All that one diner may know.
+pub data View { seat: Seat, cards: Cards, board: Board, round: Int, to_move: Seat? }
+
+pub fn Game.new(edit rng: Rng) -> Game {
+  var deck = Dish.all.flat_map(dish => List.filled(cards_per_dish, dish))
+  rng.shuffle(edit deck)
+
+  var cards: [Cards; seat_count] = [[deck[0]; 2]; seat_count]
+  for edit hand in cards { hand = [deck.remove(0), deck.remove(0)] }
+
+  Game { board: Board(), cards, deck }
+}
+
+// Whose turn it is, or none once the game is over.
+pub fn Game.to_move(self) -> Seat? { diner_at(@turns_taken) }
+
+fn diner_at(turn: Size) -> Seat? {
+  if turn < turn_count { turn % seat_count } else { none }
+}
+
+pub fn Game.view(self, seat: Seat) -> View {
+  round = @turns_taken / seat_count + 1
+  View { seat, cards: @cards[seat], board: @board, round, to_move: @to_move() }
+}
+
+// A view doesn't depend on the deck, or on anyone else's cards.
+pub proof fn cards_are_secret(one: Game, other: Game, seat: Seat) {
+  require one.board == other.board and one.turns_taken == other.turns_taken
+  require one.cards[seat] == other.cards[seat]
+
+  claim one.view(seat) == other.view(seat)
+}
+
+pub fn View.refusal(self, move: Move) -> Refusal? {
+  if @to_move != @seat { return :not_your_turn }
+  match move {
+    :request(utensil) => {
+      held = @board.cutlery.supply(utensil).held[@seat]
+      if held == utensil.copies { :holds_every_copy(utensil) } else { none }
+    }
+    :eat(dish) if not @cards.has(dish) => :no_card(dish)
+    :eat(dish) if not @board.cutlery.is_equipped(@seat, dish) => :not_equipped(dish)
+    :eat(_) => none
+  }
+}
+
+pub fn Game.play(edit self, seat: Seat, move: Move) -> Report fails Refusal {
+  // A move is accepted exactly when it's the diner's turn, and they have what it takes.
+  claim succeeds
+    == ((old self).to_move() == seat and match move {
+      :request(utensil) => (old @board).cutlery.supply(utensil).held[seat] < utensil.copies
+      :eat(dish) => (old @cards)[seat].has(dish) and every utensil: Utensil {
+        (old @board).cutlery.supply(utensil).held[seat] >= dish.needs(utensil)
+      }
+    })
+
+  claim if fails { identical(self, old self) }
+
+  if @view(seat).refusal(move) is some(refusal) { fail refusal }
+  outcome = match move {
+    :request(utensil) => @board.request(seat, utensil)
+    :eat(dish) => {
+      @replace_card(seat, dish)
+      @board.eat(seat, dish)
+    }
+  }
+
+  Report { seat, outcome, waits: pass_turn(edit @board, edit @turns_taken) }
+}
+
+// The eaten card goes under the deck, which therefore never runs out.
+fn Game.replace_card(edit self, seat: Seat, dish: Dish) {
+  at = @cards[seat].find(dish) else panic("a diner ate without the card")
+  @deck.push(dish)
+  @cards[seat][at] = @deck.remove(0)
+}
+
+// Moves on to the next diner who isn't in a queue. Those on the way pay for waiting.
+fn pass_turn(edit board: Board, edit turn: Size) -> List<Wait> {
+  claim if diner_at(turn) is some(seat) { not board.cutlery.is_waiting(seat) }
+  claim turn == old turn + 1 + result.size
+  claim every skipped in (old turn + 1)..turn { board.cutlery.is_waiting(skipped % seat_count) }
+
+  var waits = List<Wait>()
+  turn += 1
+  while diner_at(turn) is some(seat) and board.cutlery.awaited(seat) is some(utensil) {
+    waits.push(board.wait(seat, utensil))
+    turn += 1
+  }
+
+  waits
+}
+
+// Everyone who has the most tokens.
+pub fn Game.leaders(self) -> List<Seat> {
+  all_seats.filter(seat => @board.tokens[seat] == @board.tokens.max())
+}

@@ -1,0 +1,57 @@
+// Everyone holds spaghetti and lobster, and the next card is crab.
+fn rigged() -> Game {
+  Game { board: Board(), cards: [[:spaghetti, :lobster]; seat_count], deck: [:crab, :trifle] }
+}
+
+fn Game.request_each(edit self, utensils: [Utensil]) {
+  for utensil in utensils {
+    _ = @play(@to_move() else panic("it's over"), :request(utensil))
+  }
+}
+
+test "a deal uses each card once" (seed: Int) {
+  var rng = random.new(seed)
+  game = Game.new(edit rng)
+  every_card = game.deck + game.cards.flat_map(hand => [hand[0], hand[1]])
+  for dish in Dish.all { expect every_card.count(card => card == dish) == 3 }
+}
+
+test "a move needs the turn, the card and the utensils" {
+  var game = rigged()
+  expect game.play(1, :request(:fork)) fails :not_your_turn
+  expect game.play(0, :eat(:sorbet)) fails :no_card(:sorbet)
+  expect game.play(0, :eat(:lobster)) fails :not_equipped(:lobster)
+}
+
+test "nobody may queue behind themselves alone" {
+  var game = rigged()
+  game.request_each([:nutcracker, :fork, :fork, :fork, :spoon])
+  game.request_each([:nutcracker, :fork, :spoon, :spoon, :fork])
+  expect game.play(0, :request(:nutcracker)) fails :holds_every_copy(:nutcracker)
+}
+
+test "an eaten card is replaced from the top of the deck, and goes under it" {
+  var game = rigged()
+  game.request_each([:fork, :fork, :spoon, :spoon, :spoon])
+  game.request_each([:nutcracker, :fork, :fork, :nutcracker, :fork])
+  _ = game.play(0, :eat(:lobster))
+  expect game.view(0).cards == [:spaghetti, :crab]
+  expect game.view(1).cards == [:spaghetti, :lobster]
+  expect game.deck == [:trifle, :lobster]
+}
+
+test "diners in a queue spend their turns paying" {
+  var game = rigged()
+  game.request_each([:nutcracker, :nutcracker, :nutcracker, :nutcracker, :fork, :fork])
+  expect game.play(1, :request(:fork)).waits.map(wait => wait.seat) == [2, 3]
+  expect game.to_move() == 4
+  expect game.board.tokens == [22, 22, 18, 18, 20]
+  expect game.leaders() == [0, 1]
+}
+
+test "nobody moves after the last round" {
+  var game = Game { ..rigged(), turns_taken: 99 }
+  game.request_each([:fork])
+  expect game.to_move() is none
+  expect game.play(0, :request(:fork)) fails :not_your_turn
+}
