@@ -1,0 +1,141 @@
+// Plays whole games beside a slow, plain model of the spec. The model follows each physical
+// utensil, and finds a jam by trying every order of meals. It calls none of the game's rules.
+import random
+import ./game { Game, Move }
+import ./menu { Utensil }
+import ./seat { Seat, all_seats }
+
+data Piece { kind: Utensil, holder: Seat? = none }
+
+type Model {
+  pieces: List<Piece>,
+  line: List<(Seat, Utensil)> = [],  // everyone who is waiting, in order of arrival
+  tokens: [Int; 5] = [20; 5],
+}
+
+fn Model.new() -> Model {
+  Model { pieces: Utensil.all.flat_map(kind => List.filled(kind.copies, Piece { kind })) }
+}
+
+fn Model.wanted(self, seat: Seat) -> Utensil? {
+  (try @line.first_where(entry => entry.0 == seat)).1
+}
+
+fn Model.count(self, holder: Seat?, kind: Utensil) -> Int {
+  @pieces.count(piece => piece == Piece { kind, holder })
+}
+
+fn Model.serve(edit self) {
+  for (seat, kind) in replace(edit @line, []) {
+    match @pieces.find(Piece { kind }) {
+      some(at) => @pieces[at].holder = seat
+      none => @line.push((seat, kind))
+    }
+  }
+}
+
+fn Model.put_down(edit self, seat: Seat) {
+  @line.retain(entry => entry.0 != seat)
+  for edit piece in @pieces {
+    if piece.holder == seat { piece.holder = none }
+  }
+
+  @serve()
+}
+
+fn Model.can_be_freed(self, diner: Seat) -> Bool {
+  if @wanted(diner) is none { return true }
+  for eater in all_seats {
+    if @wanted(eater) is not none or not @pieces.any(piece => piece.holder == eater) { continue }
+    var next = copy self
+    next.put_down(eater)
+    if next.can_be_freed(diner) { return true }
+  }
+
+  false
+}
+
+// Returns the diners who were jammed.
+fn Model.play(edit self, seat: Seat, move: Move) -> List<Seat> {
+  match move {
+    :eat(dish) => {
+      @tokens[seat] += dish.worth
+      @put_down(seat)
+    }
+    :request(kind) => {
+      @line.push((seat, kind))
+      @serve()
+    }
+  }
+
+  stuck = all_seats.filter(diner => not @can_be_freed(diner))
+  if not stuck.is_empty() {
+    @tokens[seat] -= 5
+    @put_down(seat)
+  }
+
+  stuck
+}
+
+fn Model.pay_holders(edit self, seat: Seat, kind: Utensil) {
+  for holder in all_seats.filter(other => other != seat and @count(other, kind) > 0) {
+    @tokens[seat] -= 1
+    @tokens[holder] += 1
+  }
+}
+
+fn expect_same(game: Game, model: Model) {
+  expect game.board.tokens == model.tokens
+  for kind in Utensil.all {
+    supply = game.board.cutlery.supply(kind)
+    expect supply.spare == model.count(none, kind)
+    expect supply.queue == model.line.filter(entry => entry.1 == kind).map(entry => entry.0)
+    for seat in all_seats { expect supply.held[seat] == model.count(seat, kind) }
+  }
+}
+
+// Plays a game at random in both, and returns how many jams it had.
+fn compare_game(seed: Int) -> Int {
+  var rng = random.new(seed), model = Model(), jams = 0
+  var game = Game.new(edit rng)
+  for turn in 0..100 {
+    seat = turn % 5
+    if model.wanted(seat) is some(kind) {
+      model.pay_holders(seat, kind)
+      continue
+    }
+
+    expect game.to_move() == seat
+    expect_same(game, model)
+
+    var moves = List<Move>()
+    for kind in Utensil.all {
+      if model.count(seat, kind) < kind.copies { moves.push(:request(kind)) }
+    }
+
+    for dish in game.view(seat).cards {
+      if Utensil.all.all(kind => model.count(seat, kind) >= dish.needs(kind)) {
+        moves.push(:eat(dish))
+      }
+    }
+
+    move = rng.choice(moves) else panic("a diner has no move")
+    named: List<Seat> = match game.play(seat, move).outcome {
+      :jammed(_, stuck, _) => all_seats.filter(diner => stuck[diner])
+      else => []
+    }
+
+    expect named == model.play(seat, move)
+    if not named.is_empty() { jams += 1 }
+  }
+
+  expect game.to_move() is none
+  expect_same(game, model)
+  jams
+}
+
+test "random games agree with the model, through many jams" {
+  var jams = 0
+  for seed in 0..200 { jams += compare_game(seed) }
+  expect jams > 500
+}
