@@ -1,0 +1,35 @@
+// Chooses moves for a seat that no person is playing. It gets the same view as a player would.
+import ./board { jam_after }
+import ./game { Move, View }
+import ./jam { nobody }
+import ./menu { Dish, Utensil }
+
+pub const names: List<Text> = ["Hypatia", "Plato", "Laozi", "Kant", "Arendt"]
+
+// Eats if it can. Otherwise it avoids a fine, works toward its nearest dish, and would rather not
+// queue, in that order.
+pub fn choose(view: View) -> Move {
+  cutlery = view.board.cutlery
+  if cutlery.is_waiting(view.seat) { panic("a diner in a queue has no move to choose") }
+
+  meals = view.cards.filter(dish => view.refusal(:eat(dish)) is none)
+  if meals.max_by(dish => dish.worth) is some(dish) { return :eat(dish) }
+
+  allowed = Utensil.all.filter(utensil => view.refusal(:request(utensil)) is none)
+  best = allowed.min_by(utensil => {
+    supply = cutlery.supply(utensil)
+    would_jam = jam_after(cutlery, view.seat, utensil) != nobody
+    distance =
+      min(missing_after(view, view.cards[0], utensil), missing_after(view, view.cards[1], utensil))
+    (would_jam, distance, supply.spare == 0, supply.queue.size)
+  })
+
+  :request(best else panic("a diner who holds everything can eat"))
+}
+
+// How many utensils the dish would still lack once this one had arrived.
+fn missing_after(view: View, dish: Dish, requested: Utensil) -> Int {
+  cutlery = view.board.cutlery
+  is_useful = cutlery.missing(view.seat, dish, requested) > 0
+  Utensil.all.sum(utensil => cutlery.missing(view.seat, dish, utensil)) - Int(is_useful)
+}
