@@ -4,7 +4,7 @@ test "a request takes a spare copy, or else joins the queue" {
   expect cutlery.supply(:nutcracker).held == [0, 0, 0, 2, 0]
   expect cutlery.awaited(1) == :nutcracker
   expect not cutlery.is_waiting(3)
-  expect cutlery.supply(:fork).spare == 4
+  expect cutlery.supply(:fork).spare == 3
 }
 
 test "a queue is served in order of arrival, and not of seats" {
@@ -24,7 +24,7 @@ test "giving up leaves the middle of a queue, and returns what nobody waits for"
   for seat in [0, 0, 4, 2, 1] { cutlery.request(seat, :nutcracker) }
   expect cutlery.give_up_all(2) == []
   expect cutlery.supply(:nutcracker).queue == [4, 1]
-  expect cutlery.supply(:spoon).spare == 3
+  expect cutlery.supply(:spoon).spare == 2
 }
 
 test "a dish needs every copy on its card, and extras do no harm" {

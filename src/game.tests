@@ -26,14 +26,14 @@ test "a move needs the turn, the card and the utensils" {
 test "nobody may queue behind themselves alone" {
   var game = rigged()
   game.request_each([:nutcracker, :fork, :fork, :fork, :spoon])
-  game.request_each([:nutcracker, :fork, :spoon, :spoon, :fork])
+  game.request_each([:nutcracker, :nutcracker, :nutcracker, :nutcracker, :spoon])
   expect game.play(0, :request(:nutcracker)) fails :holds_every_copy(:nutcracker)
 }
 
 test "an eaten card is replaced from the top of the deck, and goes under it" {
   var game = rigged()
   game.request_each([:fork, :fork, :spoon, :spoon, :spoon])
-  game.request_each([:nutcracker, :fork, :fork, :nutcracker, :fork])
+  game.request_each([:nutcracker, :fork, :fork, :nutcracker])
   _ = game.play(0, :eat(:lobster))
   expect game.view(0).cards == [:spaghetti, :crab]
   expect game.view(1).cards == [:spaghetti, :lobster]

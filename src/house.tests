@@ -15,7 +15,7 @@ test "it eats the better of two dishes" {
 }
 
 test "it queues for the last utensil of a dish" {
-  expect choice([:sorbet, :crab], [(0, :spoon), (1, :spoon), (1, :spoon)]) == :request(:spoon)
+  expect choice([:sorbet, :crab], [(0, :spoon), (1, :spoon)]) == :request(:spoon)
 }
 
 test "it takes a useful utensil that's free before one that isn't" {
@@ -29,7 +29,6 @@ test "it passes up what it needs to avoid a jam" {
     (0, :nutcracker),
     (1, :spoon),
     (1, :spoon),
-    (2, :spoon),
     (1, :nutcracker),
     (2, :nutcracker),
   ]

@@ -13,7 +13,6 @@ fn ring(other_nutcracker: Seat) -> Cutlery {
   after([
     (0, :spoon),
     (0, :spoon),
-    (0, :spoon),
     (1, :nutcracker),
     (other_nutcracker, :nutcracker),
     (0, :nutcracker),
@@ -34,7 +33,7 @@ test "a ring isn't a jam while a diner outside it can release a copy" {
 
 test "a ring isn't a jam if a chain of meals would free it" {
   var cutlery = ring(2)
-  for seat in [4, 4, 4, 4, 2] { cutlery.request(seat, :fork) }
+  for seat in [4, 4, 4, 2] { cutlery.request(seat, :fork) }
   expect named(cutlery) == []
 }
 
@@ -46,6 +45,6 @@ test "a diner with empty hands who queues behind a jam is stuck too" {
 
 test "a diner in a queue that can still move isn't named" {
   var cutlery = ring(1)
-  for seat in [2, 2, 2, 2, 3] { cutlery.request(seat, :fork) }
+  for seat in [2, 2, 2, 3] { cutlery.request(seat, :fork) }
   expect named(cutlery) == [0, 1]
 }

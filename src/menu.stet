@@ -1,8 +1,8 @@
 // The utensils that a table is laid with, and the dishes that need them.
 
 pub table Utensil | copies: Size {
-  fork            | 4
-  spoon           | 3
+  fork            | 3
+  spoon           | 2
   nutcracker      | 2
 }
 
