@@ -1,10 +1,126 @@
 // What players read. Each public text is one or more lines, without the last line's ending.
+import unicode
+import ./board { Wait, jam_fine }
+import ./cutlery { Handover }
+import ./game { Move, Refusal, Report, View, round_count }
+import ./jam { Group }
 import ./menu { Dish, Utensil }
+import ./seat { Seat, all_seats }
 
 pub const welcome = "Welcome to Philosophers at Dinner."
 
 pub fn whole_menu() -> Text {
   "The menu:\n" + Dish.all.map(dish => "  {card(dish)}").join("\n")
+}
+
+// Here and below, `names` has a name for each seat.
+pub fn report(move: Report, names: [Text]) -> Text {
+  name = names[move.seat]
+  lines: List<Text> = match move.outcome {
+    :took(utensil) => ["{name} takes a {utensil.name}."]
+    :queued(utensil, place) => ["{name} queues for a {utensil.name}, in place {place}."]
+    :ate(dish, handovers) => {
+      with_handovers(
+        "{name} eats {dish.name}, earns {dish.worth} and puts everything down.",
+        handovers,
+        names,
+      )
+    }
+    :jammed(utensil, stuck, handovers) => {
+      verdict = """
+        {name} asks for a {utensil.name}.
+        JAM! {members(stuck, names)} can never eat.
+        {name} is fined {jam_fine}, leaves the queue and puts everything down.
+        """
+      with_handovers(verdict, handovers, names)
+    }
+  }
+
+  (lines + move.waits.map(wait => payment(wait, names))).join("\n")
+}
+
+fn with_handovers(take cause: Text, handovers: [Handover], names: [Text]) -> List<Text> {
+  var lines: List<Text> = [cause]
+  for handover in handovers {
+    lines.push("{names[handover.to]} is next in the queue, and gets a {handover.utensil.name}.")
+  }
+
+  lines
+}
+
+fn payment(wait: Wait, names: [Text]) -> Text {
+  amount = if wait.holders.count(is_holder => is_holder) > 1 { "1 each" } else { "1" }
+  "{names[wait.seat]} waits for a {wait.utensil.name}, and pays {amount} to {members(wait.holders, names)}."
+}
+
+pub fn scene(view: View, names: [Text]) -> Text {
+  cutlery = view.board.cutlery
+  rows = all_seats.map(seat => diner_row(view, seat, names[seat]))
+  var lines: List<Text> = [
+    "--- Round {view.round} of {round_count} ---",
+    unicode.format_table(rows, [:left, :right, :left]).trim_end(),
+    "On the table: {utensils(utensil => cutlery.supply(utensil).spare)}",
+  ]
+  for utensil in Utensil.all {
+    queue = cutlery.supply(utensil).queue.map(seat => names[seat])
+    if not queue.is_empty() {
+      lines.push("Queue for a {utensil.name}: {queue.join(", then ")}")
+    }
+  }
+
+  for dish in view.cards { lines.push("Your card: {card(dish)}") }
+  if view.to_move is some(seat) {
+    lines.push(if seat == view.seat { prompt(view) } else { turn_of(names[seat]) })
+  }
+
+  lines.join("\n")
+}
+
+fn diner_row(view: View, seat: Seat, name: Str) -> List<Text> {
+  [
+    if seat == view.seat { "  {name} (you)" } else { "  {name}" },
+    view.board.tokens[seat].with_noun("token", "tokens"),
+    "holds {utensils(utensil => view.board.cutlery.supply(utensil).held[seat])}",
+  ]
+}
+
+fn prompt(view: View) -> Text {
+  var moves = List<Move>()
+  for dish in view.cards { moves.push_unique(:eat(dish)) }
+  for utensil in Utensil.all { moves.push(:request(utensil)) }
+  moves.retain(move => view.refusal(move) is none)
+  "Your turn: {moves.map(command_for).join(" | ")}"
+}
+
+fn command_for(move: Move) -> Text {
+  match move {
+    :eat(dish) => "eat {dish.name}"
+    :request(utensil) => "request {utensil.name}"
+  }
+}
+
+pub fn turn_of(name: Str) -> Text { "It's {name}'s turn." }
+
+pub fn refusal(reason: Refusal) -> Text {
+  match reason {
+    :not_your_turn => "Sorry, it isn't your turn."
+    :holds_every_copy(utensil) => "Sorry, you already hold every {utensil.name}."
+    :no_card(dish) => "Sorry, you have no {dish.name} card."
+    :not_equipped(dish) => "Sorry, {dish.name} needs {utensils(utensil => dish.needs(utensil))}."
+  }
+}
+
+pub fn results(tokens: [Int], winners: [Seat], names: [Text]) -> Text {
+  scores = all_seats.sorted_by(seat => -tokens[seat]).map(seat => "{names[seat]} {tokens[seat]}")
+  verb = if winners.size == 1 { "wins" } else { "share the win" }
+  """
+    Dinner is over. {listed(winners.map(seat => names[seat]))} {verb}!
+    Tokens: {scores.join(", ")}
+    """
+}
+
+fn members(group: Group, names: [Text]) -> Text {
+  listed(all_seats.filter(seat => group[seat]).map(seat => names[seat]))
 }
 
 fn card(dish: Dish) -> Text {
