@@ -1,0 +1,121 @@
+// A game and the people at it: who has which seat, who is told what, and how long a turn may take.
+import random { Rng }
+import ./game { Game, Move, Refusal }
+import ./house
+import ./seat { Seat, all_seats, seat_count }
+import ./wording
+
+pub const turn_time = 60s
+pub const house_pause = 1s  // so that people can follow the house's moves
+
+// Stands for one connection.
+pub type GuestId = distinct Int
+
+// The house plays for a diner who has no guest.
+pub data Diner { name: Text, guest: GuestId? }
+
+pub data Message { to: GuestId, text: Text }
+
+pub type Dinner {
+  game: Game,
+  diners: List<Diner>,      // by seat
+  deadline: MonotonicTime,  // when the house makes the next move, if nobody else has
+}
+
+// Fills the empty seats from the house, draws lots for the order, and deals.
+pub fn Dinner.new(party: [Diner], edit rng: Rng, now: MonotonicTime) -> Dinner {
+  require party.size <= seat_count
+
+  var diners = copy party
+  for name in house.names {
+    if diners.size < seat_count and not party.any(diner => diner.name == name) {
+      diners.push(Diner { name, guest: none })
+    }
+  }
+
+  rng.shuffle(edit diners)
+  var dinner = Dinner { game: Game.new(edit rng), diners, deadline: now }
+  dinner.start_clock(now)
+  dinner
+}
+
+pub fn Dinner.opening(self) -> List<Message> {
+  @tell_each(seat => "Dinner is served.\n{@scene(seat)}")
+}
+
+pub fn Dinner.look(self, guest: GuestId) -> Text { @scene(@seat_of(guest)) }
+
+pub fn Dinner.play(edit self, guest: GuestId, move: Move, now: MonotonicTime) -> List<Message>
+    fails Refusal {
+  @play_seat(@seat_of(guest), move, now)
+}
+
+pub fn Dinner.is_overdue(self, now: MonotonicTime) -> Bool { now >= @deadline }
+
+// Has the house move, for a seat of its own or for a guest whose time has run out.
+pub fn Dinner.play_if_overdue(edit self, now: MonotonicTime) -> List<Message> {
+  if not @is_overdue(now) { return [] }
+  seat = @game.to_move() else return []
+
+  diner = @diners[seat]
+  notices: List<Message> = if diner.guest is none {
+    []
+  } else {
+    @tell_each(_ => "{diner.name} is lost in thought, so the house makes this move.")
+  }
+
+  reports = @play_seat(seat, house.choose(@game.view(seat)), now) catch _ {
+    panic("the house chose a move that isn't allowed")
+  }
+
+  notices + reports
+}
+
+// The seat keeps its utensils and its place in a queue, so leaving does nothing to the others.
+pub fn Dinner.leave(edit self, guest: GuestId, now: MonotonicTime) -> List<Message> {
+  seat = @seat_of(guest)
+  @diners[seat].guest = none
+  if @game.to_move() == seat { @start_clock(now) }
+  @tell_each(_ => "{@diners[seat].name} has left, and the house takes over that seat.")
+}
+
+pub fn Dinner.guests(self) -> List<GuestId> { @diners.filter_map(diner => diner.guest) }
+
+pub fn Dinner.has_ended(self) -> Bool { @game.to_move() is none or @guests().is_empty() }
+
+fn Dinner.play_seat(edit self, seat: Seat, move: Move, now: MonotonicTime) -> List<Message> {
+  report = wording.report(@game.play(seat, move), @names())
+  @start_clock(now)
+  @tell_each(reader => if @what_follows(reader) is some(next) {
+    "{report}\n{next}"
+  } else {
+    report
+  })
+}
+
+fn Dinner.what_follows(self, reader: Seat) -> Text? {
+  match @game.to_move() {
+    none => wording.results(@game.board.tokens, @game.leaders(), @names())
+    some(seat) if seat == reader => @scene(reader)
+    some(seat) if @diners[seat].guest is not none => wording.turn_of(@diners[seat].name)
+    some(_) => none
+  }
+}
+
+fn Dinner.start_clock(edit self, now: MonotonicTime) {
+  is_guests_turn = @game.to_move() is some(seat) and @diners[seat].guest is not none
+  @deadline = now + if is_guests_turn { turn_time } else { house_pause }
+}
+
+fn Dinner.tell_each(self, text_for: fn(Seat) -> Text) -> List<Message> {
+  all_seats.filter_map(seat => Message { to: try @diners[seat].guest, text: text_for(seat) })
+}
+
+fn Dinner.scene(self, seat: Seat) -> Text { wording.scene(@game.view(seat), @names()) }
+
+fn Dinner.names(self) -> List<Text> { @diners.map(diner => diner.name) }
+
+fn Dinner.seat_of(self, guest: GuestId) -> Seat {
+  all_seats.first_where(seat => @diners[seat].guest == guest)
+    else panic("the guest isn't at this dinner")
+}

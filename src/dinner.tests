@@ -1,0 +1,65 @@
+import ./menu { Dish }
+
+// Each guest's id is the position of their name.
+fn dinner_for(names: [Str], seed: Int, now: MonotonicTime) -> Dinner {
+  var rng = random.new(seed)
+  party = List.filled_by(names.size, at => Diner { name: names[at], guest: GuestId(at) })
+  Dinner.new(party, edit rng, now)
+}
+
+fn full_table(now: MonotonicTime) -> Dinner { dinner_for(["Ann", "Bob", "Cy", "Di", "Ed"], 1, now) }
+
+fn Dinner.guest_at(self, seat: Seat) -> GuestId { @diners[seat].guest else panic("it's the house") }
+
+test "the house fills the table, and doesn't use a guest's name" {
+  dinner = dinner_for(["Plato"], 1, Clock.monotonic())
+  expect dinner.names().sorted() == ["Arendt", "Hypatia", "Kant", "Laozi", "Plato"]
+  expect dinner.guests() == [GuestId(0)]
+}
+
+test "a guest has a minute to move, which a refused move doesn't extend" {
+  start = Clock.monotonic()
+  var dinner = full_table(start)
+  expect dinner.play(dinner.guest_at(0), :eat(:crab), start + 30s) fails _
+  expect dinner.play_if_overdue(start + 59s) == []
+  expect dinner.play_if_overdue(start + 60s)[0].text.contains("is lost in thought")
+  expect dinner.game.to_move() == 1
+  expect dinner.play_if_overdue(start + 119s) == []
+}
+
+test "the house soon moves for a guest who leaves, and nobody else's time changes" {
+  start = Clock.monotonic()
+  var dinner = full_table(start)
+  expect dinner.leave(dinner.guest_at(3), start + 5s).size == 4
+  expect dinner.deadline == start + 60s
+
+  _ = dinner.leave(dinner.guest_at(0), start + 5s)
+  expect dinner.play_if_overdue(start + 6s).map(message => message.to) == dinner.guests()
+  expect dinner.game.to_move() == 1
+}
+
+test "a guest only ever reads of their own cards, and of dishes as they're eaten" (
+  seed: Int,
+  size: u8,
+) {
+  names = ["Ann", "Bob", "Cy", "Di", "Ed"]
+  var dinner = dinner_for(names[..1 + Int(size) % 5], seed, Clock.monotonic())
+  var messages = dinner.opening()
+  loop {
+    for guest in dinner.guests() {
+      messages.push(Message { to: guest, text: dinner.look(guest) })
+    }
+
+    for message in messages {
+      seat =
+        all_seats.first_where(each => dinner.diners[each].guest == message.to) else panic("no seat")
+      cards = dinner.game.view(seat).cards
+      for dish in Dish.all.filter(each => not cards.has(each)) {
+        expect message.text.count(dish.name) == message.text.count(" eats {dish.name}")
+      }
+    }
+
+    if dinner.has_ended() { break }
+    messages = dinner.play_if_overdue(dinner.deadline)
+  }
+}
