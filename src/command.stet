@@ -1,16 +1,53 @@
 // The lines that a player can send.
+import ./game { Move }
+import ./menu { Dish, Utensil }
 
-pub type Command = menu | quit
+const max_name_size = 16
 
-pub fn parse(line: [u8]) -> Command? {
-  text = (try line.utf8()).lower_ascii()
+pub type Command = join(name: Text) | start | play(Move) | look | menu | quit
+
+// Why a line isn't a command. The advice never quotes the line.
+pub data Mistake { advice: Text }
+
+pub fn parse(line: [u8]) -> Command fails Mistake {
+  text = line.utf8_lossy().lower_ascii()
   match text.words().list() {
+    ["join", name] if is_name(name) => :join("{name[..1].upper_ascii()}{name[1..]}")
+    ["join", ..] => fail Mistake {
+      advice: "say 'join NAME', with up to {max_name_size} of a-z and 0-9",
+    }
+    ["request", word] if Utensil.from_name(word) is some(utensil) => :play(:request(utensil))
+    ["request", ..] => fail Mistake {
+      advice: "say 'request fork', 'request spoon' or 'request nutcracker'",
+    }
+    ["eat", word] if Dish.from_name(word) is some(dish) => :play(:eat(dish))
+    ["eat", ..] => fail Mistake { advice: "say 'eat DISH', with the dish on one of your cards" }
+    [word] if Utensil.from_name(word) is some(utensil) => :play(:request(utensil))
+    ["start"] => :start
+    ["look"] => :look
     ["menu"] => :menu
     ["quit"] => :quit
-    else => none
+    else => fail Mistake { advice: "that isn't a command" }
   }
 }
 
+// Other players' terminals print the name, so it mustn't hold a control character.
+fn is_name(word: Str) -> Bool {
+  1 <= word.size <= max_name_size and word.bytes.all(byte => byte is 'a'..='z' | '0'..='9')
+}
+
 expect parse("  MENU ") == :menu
-expect parse("menu please") is none
-expect parse([0xff]) is none
+expect parse("join aNN2") == :join("Ann2")
+expect parse("request\tspoon") == :play(:request(:spoon))
+expect parse("spoon") == :play(:request(:spoon))
+expect parse("eat crab") == :play(:eat(:crab))
+expect parse([0xff]) fails _
+expect parse("join {"a".repeat(17)}") fails _
+
+expect parse(
+  each("join", "join a b", "join a\u{1b}c", "join é", "request knife", "eat", "menu please")
+) fails _
+
+test "no line makes the parser panic" (rest: List<u8>) {
+  _ = parse(concat([each("", "join ", "eat ").bytes, rest])) catch _ { return }
+}

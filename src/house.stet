@@ -18,7 +18,7 @@ pub fn choose(view: View) -> Move {
   allowed = Utensil.all.filter(utensil => view.refusal(:request(utensil)) is none)
   best = allowed.min_by(utensil => {
     supply = cutlery.supply(utensil)
-    would_jam = jam_after(cutlery, view.seat, utensil) != nobody
+    would_jam = jam_after(copy cutlery, view.seat, utensil) != nobody
     distance =
       min(missing_after(view, view.cards[0], utensil), missing_after(view, view.cards[1], utensil))
     (would_jam, distance, supply.spare == 0, supply.queue.size)

@@ -1,5 +1,6 @@
 // These tests run the real main on a simulated network and clock.
-import server/scenarios { checkpoint, send_sigterm, write_bytes }
+import tasks
+import server/scenarios { checkpoint, close, send_sigterm, write_bytes }
 
 fn with_server(scenario: fn()) {
   scenarios.run(main, settings: ["--listen", "127.0.0.1:8090"], scenario)
@@ -11,6 +12,15 @@ fn send(connection: Str, text: Str) -> Text {
 }
 
 fn receive(connection: Str) -> Text { send(connection, "") }
+
+// Seats five people, on connections with their names, and returns the one who moves first.
+fn seat_five(names: [Str]) -> Text {
+  var texts = names.map(name => send(name, "join {name}\n"))
+  for at, name in names { texts[at].add(receive(name)) }
+  names[texts.find_where(text => text.contains("Your turn:")) else panic("nobody has the turn")]
+}
+
+const five: List<Str> = ["Ann", "Bob", "Cy", "Di", "Ed"]
 
 test "a visitor is welcomed, survives a typo, reads the menu and quits" with scenarios {
   with_server(() => {
@@ -50,5 +60,70 @@ test "a shutdown says goodbye, and doesn't wait for an idle player" with scenari
     expect receive("ann") == "The server is closing. Goodbye.\n"
     expect since.exit_codes() == [0]
     expect checkpoint().at - since.at < 1000
+  })
+}
+
+test "a party gathers, and a name is free again once its owner leaves" with scenarios {
+  with_server(() => {
+    expect send("ann", "start\nlook\nfork\n").count("Sorry, you have no seat.") == 3
+    expect send("ann", "\njoin ann\n").starts_with("Seated: Ann. Wait for 4 more")
+    expect send("ann", "join again\nfork\n").count("dinner hasn't begun") == 2
+    expect send("bob", "join ANN\n").ends_with("Sorry, someone at this table has that name.\n")
+    _ = send("bob", "join bob\n")
+    expect receive("ann").starts_with("Seated: Ann and Bob.")
+
+    close("ann")
+    expect receive("bob").starts_with("Seated: Bob.")
+    expect send("other", "join ann\n").contains("Seated: Bob and Ann.")
+    expect receive("bob").starts_with("Seated: Bob and Ann.")
+    expect send("bob", "start\n").starts_with("Dinner is served.")
+    expect receive("other").count("Your card:") == 2
+    expect send("bob", "start\njoin bob\n").count("your dinner has already begun") == 2
+  })
+}
+
+test "a move is told to its own table, and no other" with scenarios {
+  with_server(() => {
+    first = seat_five(five)
+    others = ["Flo", "Gus", "Hal", "Ida", "Jo"]
+    _ = seat_five(others)
+
+    expect send(first, "request spoon\n").starts_with("{first} takes a spoon.\n")
+    for name in five.filter(each => each != first) {
+      expect receive(name).starts_with("{first} takes a spoon.\n")
+    }
+
+    for name in others { expect receive(name) == "" }
+    expect send(first, "fork\n") == "Sorry, it isn't your turn.\n"
+    expect send(first, "look\n").contains("On the table: 3 forks, 1 spoon and 2 nutcrackers")
+  })
+}
+
+test "of seven who join at once, five dine and two wait" with scenarios {
+  with_server(() => {
+    _ = simulate(only: [], () => tasks.map_index(7, i => send("p{i}", "join p{i}\n")))
+    looks = List.filled_by(7, i => send("p{i}", "look\n"))
+    expect looks.count(text => text.contains("Round 1 of 20")) == 5
+    expect looks.count(text => text.contains("dinner hasn't begun")) == 2
+  })
+}
+
+test "when everyone grabs at once, each move is accepted or refused, in one order for all"
+    with scenarios {
+  with_server(() => {
+    _ = seat_five(five)
+    texts =
+      simulate(only: [], () => tasks.map_index(5, i => send(five[i], "spoon\n") + receive(five[i])))
+    told = texts.map(
+      text => text.lines()
+        .filter(line => line.contains(" takes a ") or line.contains(" queues for "))
+        .join("\n")
+    )
+    expect told.all(text => text == told[0])
+
+    accepted = told[0].lines().size
+    expect accepted >= 1
+    expect accepted + texts.count(text => text.contains("it isn't your turn")) == 5
+    expect told[0].count(" takes a spoon") == min(accepted, 2)
   })
 }

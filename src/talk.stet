@@ -1,29 +1,70 @@
 // Handles one connection: it reads each line, parses it, and sends the reply.
 import net
+import shared_state { Tx }
 import tasks
 import server/listener
 import ./command
+import ./dinner { GuestId }
+import ./hall { Hall, Shared, max_outbox_size, output_for }
 import ./wording
 
 const max_line_size = 256
+
+// longer than the slowest dinner, which a guest may spend in a queue
+const seated_idle_timeout = 2h
 
 pub const options: listener.Options = listener.Options {
   idle_timeout: 10m,  // long enough to read the rules
   read_timeout: 1m,
   shutdown_timeout: 4s,
   files_per_connection: 0,
+  memory_per_connection: 2 * max_outbox_size,  // One is being sent while the next fills.
   limits: tasks.Limits { cpu: :per_slice(10s), memory: 1 << 20 },
 }
 
+// However the connection ends, even in a panic, the guest's seat is given up.
+unique type Visit { guest: GuestId } cleanup leave(guest)
+
+fn leave(guest: GuestId) {
+  shared_state.change(Shared, (hall, tx) => hall.leave(edit tx, guest))
+}
+
 pub fn handle_connection(edit connection: listener.Connection) {
+  guest = shared_state.change(Shared, (hall, _) => hall.arrive())
+  _visit = Visit { guest }
   connection.send("{wording.welcome}\n")
   loop {
+    outbox = shared_state.change(Shared, (hall, _) => hall.take_outbox(guest))
+    connection.send(outbox.text)
+    if outbox.is_last { return }
+
+    is_seated = shared_state.read(Shared, hall => hall.is_seated(guest))
+    connection.idle_timeout = if is_seated { seated_idle_timeout } else { options.idle_timeout }
     connection.mark_idle()
-    match command.parse(connection.read_line(max_line_size)) {
-      some(:menu) => connection.send("{wording.whole_menu()}\n")
-      some(:quit) => return connection.send("Goodbye.\n")
-      none => connection.send("Sorry, that isn't a command.\n")
-    }
+    line = connection.read_line_or(
+      max_line_size,
+      output_for(guest),
+      () => shared_state.read(Shared, hall => hall.has_output(guest)),
+    ) else continue
+    if line.trim().is_empty() { continue }
+
+    shared_state.change(Shared, (hall, tx) => answer(edit hall, edit tx, guest, line))
+  }
+}
+
+fn answer(edit hall: Hall, edit tx: Tx, guest: GuestId, line: [u8]) {
+  // People type these lines by hand, so a mistake doesn't cost them their connection.
+  parsed = command.parse(line) catch mistake {
+    return hall.tell(edit tx, guest, "Sorry, {mistake.advice}.")
+  }
+
+  match parsed {
+    :join(name) => hall.join(edit tx, guest, name)
+    :start => hall.start(edit tx, guest)
+    :play(move) => hall.play(edit tx, guest, move)
+    :look => hall.look(edit tx, guest)
+    :menu => hall.tell(edit tx, guest, wording.whole_menu())
+    :quit => hall.show_out(edit tx, guest)
   }
 }
 

@@ -5,9 +5,13 @@ import ./cutlery { Handover }
 import ./game { Move, Refusal, Report, View, round_count }
 import ./jam { Group }
 import ./menu { Dish, Utensil }
-import ./seat { Seat, all_seats }
+import ./seat { Seat, all_seats, seat_count }
 
-pub const welcome = "Welcome to Philosophers at Dinner."
+pub const welcome = "Welcome to Philosophers at Dinner. Say 'join NAME' to sit down."
+
+pub fn party(names: [Text]) -> Text {
+  "Seated: {listed(names)}. Wait for {seat_count - names.size} more, or say 'start' to let the house fill in."
+}
 
 pub fn whole_menu() -> Text {
   "The menu:\n" + Dish.all.map(dish => "  {card(dish)}").join("\n")
