@@ -96,6 +96,26 @@ pub fn Hall.play(edit self, edit tx: Tx, guest: GuestId, move: Move) {
   }
 }
 
+pub fn Hall.overdue_dinners(self) -> List<DinnerId> {
+  now = Clock.monotonic()
+  @dinners.keys_where((_, dinner) => dinner.is_overdue(now))
+}
+
+// The dinner may have moved on, or ended, since it was found to be overdue.
+pub fn Hall.play_if_overdue(edit self, edit tx: Tx, id: DinnerId) {
+  if not @dinners.has(id) { return }
+  @change_dinner(edit tx, id, dinner => dinner.play_if_overdue(Clock.monotonic()))
+}
+
+pub fn Hall.call_off(edit self, edit tx: Tx, id: DinnerId) {
+  if not @dinners.has(id) { return }
+  for guest in @dinners.at(id).guests() {
+    @tell(edit tx, guest, "Sorry, a fault in the server has ended this dinner.")
+  }
+
+  @clear_away(edit tx, id)
+}
+
 // Delivers what the change has to say, and clears the dinner away if that was its end.
 fn Hall.change_dinner<E>(
   edit self,

@@ -17,3 +17,16 @@ test "a guest who never reads is cut off" {
   expect outbox.is_last
   expect outbox.text[max_outbox_size..] == "You have fallen too far behind. Goodbye.\n"
 }
+
+test "a dinner that's called off sends its guests back to the foyer" {
+  var hall = Hall {}, tx = Tx.for_test()
+  guest = hall.arrive()
+  hall.join(edit tx, guest, "Ann")
+  hall.start(edit tx, guest)
+  id = hall.dinners.keys()[0]
+
+  hall.call_off(edit tx, id)
+  hall.play_if_overdue(edit tx, id)
+  expect hall.take_outbox(guest).text.contains("a fault in the server")
+  expect hall.dinners.is_empty() and not hall.is_seated(guest)
+}

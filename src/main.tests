@@ -1,6 +1,6 @@
 // These tests run the real main on a simulated network and clock.
 import tasks
-import server/scenarios { checkpoint, close, send_sigterm, write_bytes }
+import server/scenarios { checkpoint, close, send_sigterm, wait, write_bytes }
 
 fn with_server(scenario: fn()) {
   scenarios.run(main, settings: ["--listen", "127.0.0.1:8090"], scenario)
@@ -125,5 +125,63 @@ test "when everyone grabs at once, each move is accepted or refused, in one orde
     expect accepted >= 1
     expect accepted + texts.count(text => text.contains("it isn't your turn")) == 5
     expect told[0].count(" takes a spoon") == min(accepted, 2)
+  })
+}
+
+test "a silent player holds the table up for only a minute" with scenarios {
+  with_server(() => {
+    first = seat_five(five)
+    wait(55s)
+    expect receive(first) == ""
+    wait(5s)
+    expect receive(first)
+      .starts_with("{first} is lost in thought, so the house makes this move.\n{first} takes")
+  })
+}
+
+test "the house takes over from a player whose connection drops" with scenarios {
+  with_server(() => {
+    first = seat_five(five)
+    close(first)
+    wait(2s)
+    for name in five.filter(each => each != first) {
+      expect receive(name)
+        .starts_with("{first} has left, and the house takes over that seat.\n{first} takes")
+    }
+  })
+}
+
+test "one player dines with the house to the end, and sits down again" with scenarios {
+  with_server(() => {
+    var text = send("ann", "join ann\nstart\n")
+    while not text.contains("Dinner is over.") {
+      expect not text.contains("Sorry") and not text.contains("lost in thought")
+      text = match text.cut_text("Your turn: ").1 {
+        some(moves) => send("ann", "{moves.cut('|').0.trim()}\n")
+        none => receive("ann")
+      }
+    }
+
+    expect text.ends_with("Say 'join NAME' to dine again, or 'quit'.\n")
+    expect send("ann", "join ann\n").starts_with("Seated: Ann.")
+  })
+}
+
+test "silence costs a visitor their connection, but not a player who is waiting for friends"
+    with scenarios {
+  with_server(() => {
+    _ = send("ann", "join ann\n")
+    _ = send("bob", "menu\n")
+    wait(11m)
+    expect receive("bob") == "You have been silent for too long. Goodbye.\n"
+    expect send("ann", "start\n").starts_with("Dinner is served.")
+  })
+}
+
+test "a player who never moves still hears the results" with scenarios {
+  with_server(() => {
+    _ = send("ann", "join ann\nstart\n")
+    wait(25m)
+    expect receive("ann").contains("Dinner is over.")
   })
 }
