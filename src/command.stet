@@ -4,7 +4,7 @@ import ./menu { Dish, Utensil }
 
 const max_name_size = 16
 
-pub type Command = join(name: Text) | start | play(Move) | look | menu | quit
+pub type Command = join(name: Text) | start | play(Move) | look | menu | help | quit
 
 // Why a line isn't a command. The advice never quotes the line.
 pub data Mistake { advice: Text }
@@ -26,8 +26,9 @@ pub fn parse(line: [u8]) -> Command fails Mistake {
     ["start"] => :start
     ["look"] => :look
     ["menu"] => :menu
+    ["help"] => :help
     ["quit"] => :quit
-    else => fail Mistake { advice: "that isn't a command" }
+    else => fail Mistake { advice: "that isn't a command. Try 'help'" }
   }
 }
 

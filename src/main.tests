@@ -26,6 +26,8 @@ test "a visitor is welcomed, survives a typo, reads the menu and quits" with sce
   with_server(() => {
     expect receive("ann").starts_with("Welcome to Philosophers at Dinner.")
     expect send("ann", "mneu\n").starts_with("Sorry, that isn't a command.")
+    expect send("ann", "help\n")
+      .starts_with("Five diners share 3 forks, 2 spoons and 2 nutcrackers.")
     expect send("ann", "menu\r\n").contains("  sorbet needs 2 spoons, and earns 5\n")
 
     reply = write_bytes("ann", "quit\nmenu\n", 1s)

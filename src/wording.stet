@@ -1,13 +1,36 @@
 // What players read. Each public text is one or more lines, without the last line's ending.
 import unicode
-import ./board { Wait, jam_fine }
+import ./board { Wait, jam_fine, starting_tokens }
 import ./cutlery { Handover }
 import ./game { Move, Refusal, Report, View, round_count }
 import ./jam { Group }
 import ./menu { Dish, Utensil }
 import ./seat { Seat, all_seats, seat_count }
 
-pub const welcome = "Welcome to Philosophers at Dinner. Say 'join NAME' to sit down."
+pub const welcome = "Welcome to Philosophers at Dinner. Say 'join NAME' to sit down, or 'help'."
+
+pub fn help(turn_time: Duration) -> Text {
+  """
+    Five diners share {utensils(utensil => utensil.copies)}.
+    You have two secret dish cards, and start with {starting_tokens} patience tokens.
+    Whoever has the most tokens after {round_count} rounds wins.
+
+    On your turn you have {turn_time.seconds()} seconds to do one of two things. You can't pass.
+      request UTENSIL  Take one, or queue if none is free. 'fork' alone works too.
+      eat DISH         If you hold what your card needs, earn its tokens, put
+                       everything down, and draw a new card.
+
+    In a queue, you spend each turn paying 1 token to every other diner who holds
+    what you want. If your request leaves a group that no order of meals could
+    free, that's a jam: you're fined {jam_fine}, and you put everything down.
+
+      join NAME  Sit down. Dinner begins when five are seated.
+      start      Begin now, with the house's philosophers in the empty seats.
+      look       See the table and your cards.
+      menu       See every dish.
+      quit       Leave. The house takes over your seat.
+    """
+}
 
 pub fn party(names: [Text]) -> Text {
   "Seated: {listed(names)}. Wait for {seat_count - names.size} more, or say 'start' to let the house fill in."
