@@ -84,6 +84,7 @@ pub fn scene(view: View, names: [Text]) -> Text {
   cutlery = view.board.cutlery
   rows = all_seats.map(seat => diner_row(view, seat, names[seat]))
   var lines: List<Text> = [
+    "",
     "--- Round {view.round} of {round_count} ---",
     unicode.format_table(rows, [:left, :right, :left]).trim_end(),
     "On the table: {utensils(utensil => cutlery.supply(utensil).spare)}",

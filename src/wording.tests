@@ -34,7 +34,7 @@ test "a scene has the hands, the queues, the player's cards and their moves" {
   var board = standoff()
   _ = board.request(1, :fork)
   expect scene(View { seat: 1, cards: [:lobster, :sorbet], board, round: 4, to_move: 1 }, diners)
-    == """
+    == "\n" + """
       --- Round 4 of 20 ---
         Ann        20 tokens  holds 2 spoons
         Bob (you)  20 tokens  holds 1 fork and 2 nutcrackers
