@@ -1,8 +1,12 @@
-// Checks the built server over real sockets.
+// Plays sixty whole games at once on the built server, over real sockets.
 import exec
 import net
 import settings
+import streams
+import tasks
 import unix
+
+const player_count = 300
 
 fn main() {
   program = Env.get("PROGRAM") else panic("PROGRAM isn't set")
@@ -12,9 +16,20 @@ fn main() {
     else panic("the server didn't start")
   if Exec.stream(server, :output)?.next() is none { panic("the server didn't start") }
 
-  client = net.connect("127.0.0.1", port)
-  greeting = client.next() else panic("the server hung up")
-  if not greeting.starts_with("Welcome") { panic("no welcome") }
+  // This visitor asks for megabytes and reads nothing, which mustn't hold anyone up.
+  heckler = net.connect("127.0.0.1", port)
+  heckler.add("help\n".repeat(10_000).bytes)
+
+  var readers = Map<Text, Int>()
+  for scores in tasks.map_index(
+    player_count,
+    max_tasks: player_count,
+    number => dine(port, number),
+  ) {
+    readers.increment(scores)
+  }
+
+  if not readers.all((_, count) => count == 5) { panic("a table's players got different scores") }
 
   // On Windows, :term is a kill.
   stopped = exec.stop(server, :term, 10s)
@@ -22,3 +37,24 @@ fn main() {
     panic("the server didn't stop cleanly")
   }
 }
+
+// Plays one game, with the longest name and lines allowed, and returns the final scores.
+fn dine(port: net.Port, number: Int) -> Text {
+  client = net.connect("127.0.0.1", port)
+  say(client, "join p{number.zero_pad(15)}")
+
+  var lines = streams.LineReader.new(1000)
+  while client.next_line(edit lines) {
+    line = lines.line().utf8_lossy()
+    if line.starts_with("Sorry") { panic("a move that was offered was refused") }
+    if line.starts_with("Tokens: ") { return line }
+    if line.strip_prefix("Your turn: ") is some(offer) {
+      moves = offer.split('|').list()
+      say(client, moves[Random.below(moves.size)])
+    }
+  }
+
+  panic("the server hung up during dinner")
+}
+
+fn say(client: net.Conn, line: Str) { client.add("{line.pad_end(256)}\n".bytes) }
