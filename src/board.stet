@@ -51,6 +51,7 @@ pub fn Board.request(edit self, seat: Seat, utensil: Utensil) -> Outcome {
   prove every group: Group {
     if is_stuck(requested, group) { group[seat] or group == nobody }
   } by {
+    // A group without this diner would have been stuck before the request.
     jam.outsider_requests(old @cutlery, requested, seat, group)
   }
 

@@ -44,6 +44,7 @@ pub fn find(cutlery: Cutlery) -> Group {
 
   var unfinished: Group = [true; seat_count]
   loop {
+    // No member of a stuck group is ever counted as finished.
     invariant every group: Group {
       if is_stuck(cutlery, group) {
         every seat in 0..seat_count {

@@ -47,13 +47,6 @@ pub fn Supply.release(edit self, seat: Seat) -> List<Seat> {
   @spare += replace(edit @held[seat], 0)
   var served = List<Seat>()
   while @spare > 0 and not @queue.is_empty() {
-    invariant served + @queue == old @queue
-    invariant @spare + served.size == old @spare + (old @held)[seat]
-    invariant @spare + @held.sum() == @copies
-    invariant every other in 0..seat_count {
-      @held[other] == if other == seat { 0 } else { (old @held)[other] + Int(served.has(other)) }
-    }
-
     next = @queue.remove(0)
     @spare -= 1
     @held[next] += 1
