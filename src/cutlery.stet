@@ -61,6 +61,14 @@ pub fn Cutlery.request(edit self, seat: Seat, utensil: Utensil) {
 
   claim only_adds_to(old self, self, seat)
 
+  // The diner gets what they asked for, or the last place in its queue.
+  spec before = (old self).supply(utensil)
+  claim if before.spare > 0 {
+    @supply(utensil).held[seat] == before.held[seat] + 1
+  } else {
+    @supply(utensil).queue == before.queue + [seat]
+  }
+
   match utensil {
     :fork => @forks.request(seat)
     :spoon => @spoons.request(seat)
