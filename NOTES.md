@@ -15,6 +15,21 @@
 3. Nobody is named in a jam if some order of finishing meals could free them.
 4. Nobody is left stuck: a jam is caught at the request that completes it, and only the diner who
    made that request is fined.
-5. No patience token appears or vanishes. What a waiting diner pays, the holders get.
+5. Tokens only enter play by a meal and leave by a fine. What I pay for waiting, the holders get.
 6. Nobody sees my cards until I eat them.
 7. Nobody moves out of turn, or eats a dish without its card and its utensils.
+
+## Other rules
+- Everyone who is stuck is named, including a diner with empty hands who is queuing behind the jam.
+- A diner can go into debt, so waiting and jamming always cost something. A tie is a shared win.
+- A diner may request a utensil that their cards don't need, unless they already hold every copy.
+- The deck has three cards of each dish, and an eaten card goes under it. Seats are drawn by lot.
+- One party gathers at a time, and anyone in it may say `start`.
+- A name is 1 to 16 of a-z and 0-9, and unique at its table. Names and commands ignore case.
+- The house sees only its own seat's cards, and takes a second over each move.
+- A player who leaves or is disconnected can't get their seat back. A dinner ends when its last
+  person leaves, and a shutdown ends them all.
+- A mistyped or refused command costs no turn, and doesn't close the connection or stop the clock.
+- A connection is closed after a line of over 256 bytes, a minute's pause in the middle of a line,
+  or when it falls 64 KB behind. It's also closed 10 minutes after its last input, or 2 hours while
+  it has a seat.
