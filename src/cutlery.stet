@@ -111,10 +111,11 @@ pub spec fn only_adds_to(before: Cutlery, after: Cutlery, seat: Seat) -> Bool {
   }
 }
 
-// The diner has no copy and no place in the queue. Nobody has joined the queue, and anyone else who
-// left it got one copy. The diner's other copies are on the table.
+// The diner has no copy and no place in the queue. Those at its front have left it with one copy
+// each, and the rest keep their order. The diner's other copies are on the table.
 pub spec fn is_given_up(before: Supply, after: Supply, seat: Seat) -> Bool {
-  after.held[seat] == 0
+  next_in_line(before, seat) + after.queue == others_in_line(before, seat)
+    and after.held[seat] == 0
     and not after.queue.has(seat)
     and after.copies == before.copies
     and after.spare >= before.spare
@@ -123,4 +124,31 @@ pub spec fn is_given_up(before: Supply, after: Supply, seat: Seat) -> Bool {
       served = Int(before.queue.has(other)) - Int(after.queue.has(other))
       other == seat or (served >= 0 and after.held[other] == before.held[other] + served)
     }
+}
+
+// Who is owed the diner's copies: the first in the queue, as far as the copies go.
+spec fn next_in_line(supply: Supply, seat: Seat) -> [Seat] {
+  line = others_in_line(supply, seat)
+  line[..min(supply.held[seat], line.size)]
+}
+
+spec fn others_in_line(supply: Supply, seat: Seat) -> [Seat] {
+  if supply.queue.find(seat) is some(at) { supply.queue.without(at) } else { supply.queue }
+}
+
+// Nobody is handed a copy while someone who has queued for longer is left waiting.
+pub proof fn nobody_is_overtaken(
+  before: Supply,
+  after: Supply,
+  seat: Seat,
+  earlier: Size,
+  later: Size,
+) {
+  require is_given_up(before, after, seat)
+  require earlier < later < before.queue.size
+
+  spec latecomer = before.queue[later]
+  claim if after.held[latecomer] > before.held[latecomer] {
+    not after.queue.has(before.queue[earlier])
+  }
 }

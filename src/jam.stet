@@ -90,4 +90,27 @@ pub proof fn diner_gives_up(before: Cutlery, after: Cutlery, seat: Seat, group: 
   }
 
   claim is_stuck(after, group) == (is_stuck(before, group) and not group[seat])
+
+  if not group[seat] {
+    one_supply_given_up(before.supply(:fork), after.supply(:fork), seat, group)
+    one_supply_given_up(before.supply(:spoon), after.supply(:spoon), seat, group)
+    one_supply_given_up(before.supply(:nutcracker), after.supply(:nutcracker), seat, group)
+  }
+}
+
+// What an outsider puts down ends no wait on the group, and starts none unless a member is served.
+proof fn one_supply_given_up(before: Supply, after: Supply, seat: Seat, group: Group) {
+  require is_given_up(before, after, seat) and not group[seat]
+
+  claim every member in 0..seat_count {
+    if group[member] and waits_on(before, member, group) { waits_on(after, member, group) }
+  }
+
+  claim every member in 0..seat_count {
+    if waits_on(after, member, group) and not waits_on(before, member, group) {
+      any served in 0..seat_count {
+        group[served] and before.queue.has(served) and not after.queue.has(served)
+      }
+    }
+  }
 }
