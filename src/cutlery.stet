@@ -83,6 +83,8 @@ pub fn Cutlery.give_up_all(edit self, seat: Seat) -> List<Handover> {
     is_given_up((old self).supply(utensil), @supply(utensil), seat)
   }
 
+  claim result == handovers_due(old self, seat)
+
   forks = give_up(edit @forks, :fork, seat)
   spoons = give_up(edit @spoons, :spoon, seat)
   nutcrackers = give_up(edit @nutcrackers, :nutcracker, seat)
@@ -91,6 +93,7 @@ pub fn Cutlery.give_up_all(edit self, seat: Seat) -> List<Handover> {
 
 fn give_up(edit supply: Supply, utensil: Utensil, seat: Seat) -> List<Handover> {
   claim is_given_up(old supply, supply, seat)
+  claim result == next_in_line(old supply, seat).map(to => Handover { utensil, to })
 
   supply.leave_queue(seat)
   supply.release(seat).map(to => Handover { utensil, to })
@@ -126,6 +129,13 @@ pub spec fn is_given_up(before: Supply, after: Supply, seat: Seat) -> Bool {
     }
 }
 
+// Every copy that changes hands when the diner puts everything down.
+pub spec fn handovers_due(cutlery: Cutlery, seat: Seat) -> [Handover] {
+  next_in_line(cutlery.forks, seat).map(to => Handover { utensil: :fork, to })
+    + next_in_line(cutlery.spoons, seat).map(to => Handover { utensil: :spoon, to })
+    + next_in_line(cutlery.nutcrackers, seat).map(to => Handover { utensil: :nutcracker, to })
+}
+
 // Who is owed the diner's copies: the first in the queue, as far as the copies go.
 spec fn next_in_line(supply: Supply, seat: Seat) -> [Seat] {
   line = others_in_line(supply, seat)
@@ -151,4 +161,33 @@ pub proof fn nobody_is_overtaken(
   claim if after.held[latecomer] > before.held[latecomer] {
     not after.queue.has(before.queue[earlier])
   }
+}
+
+// A handover is listed exactly when that diner's hand has gained that utensil.
+pub proof fn no_handover_goes_untold(
+  before: Cutlery,
+  after: Cutlery,
+  seat: Seat,
+  handover: Handover,
+) {
+  require every utensil: Utensil {
+    is_given_up(before.supply(utensil), after.supply(utensil), seat)
+  }
+
+  spec had = before.supply(handover.utensil).held[handover.to]
+  spec has = after.supply(handover.utensil).held[handover.to]
+  claim handovers_due(before, seat).has(handover) == (has > had)
+
+  next_in_line_gain(
+    before.supply(handover.utensil),
+    after.supply(handover.utensil),
+    seat,
+    handover.to,
+  )
+}
+
+proof fn next_in_line_gain(before: Supply, after: Supply, seat: Seat, other: Seat) {
+  require is_given_up(before, after, seat)
+
+  claim next_in_line(before, seat).has(other) == (after.held[other] > before.held[other])
 }

@@ -35,3 +35,12 @@ test "a dish needs every copy on its card, and extras do no harm" {
   cutlery.request(0, :fork)
   expect cutlery.is_equipped(0, :spaghetti)
 }
+
+test "a handover of each kind of utensil is listed" {
+  var cutlery = Cutlery()
+  for seat in [0, 1, 1, 2] { cutlery.request(seat, :fork) }
+  for seat in [0, 1, 3] { cutlery.request(seat, :spoon) }
+  for seat in [0, 1, 4] { cutlery.request(seat, :nutcracker) }
+  expect cutlery.give_up_all(0).map(handover => (handover.utensil, handover.to))
+    == [(:fork, 2), (:spoon, 3), (:nutcracker, 4)]
+}
