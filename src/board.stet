@@ -1,6 +1,6 @@
 // What every player can see, which is the cutlery and the patience tokens, and how each action
 // changes them.
-import ./cutlery { Cutlery, Handover, is_given_up, only_adds_to }
+import ./cutlery { Cutlery, Handover, handovers_due, is_given_up, is_requested, only_adds_to }
 import ./jam { Group, is_stuck, nobody }
 import ./menu { Dish, Utensil }
 import ./seat { Seat, seat_count }
@@ -26,6 +26,32 @@ pub type Outcome =
 // A turn that a diner spent in a queue, paying a token to each of `holders`.
 pub data Wait { seat: Seat, utensil: Utensil, holders: Group }
 
+// The outcome says exactly what the diner's move did to the cutlery.
+pub spec fn describes(outcome: Outcome, before: Cutlery, after: Cutlery, seat: Seat) -> Bool {
+  match outcome {
+    :took(utensil) =>
+      before.supply(utensil).spare > 0 and is_requested(before, after, seat, utensil)
+    :queued(utensil, place) => before.supply(utensil).spare == 0
+      and is_requested(before, after, seat, utensil)
+      and place == after.supply(utensil).queue.size
+    // A jam undoes the request, and then leaves the cutlery just as a meal would.
+    :jammed(_, _, handovers) | :ate(_, handovers) => handovers == handovers_due(before, seat)
+      and every utensil: Utensil {
+        is_given_up(before.supply(utensil), after.supply(utensil), seat)
+      }
+  }
+}
+
+// The outcome is about this request, and is a jam exactly when the request leaves a group stuck.
+pub spec fn answers(outcome: Outcome, requested: Utensil, would_be_stuck: Group) -> Bool {
+  match outcome {
+    :took(utensil) | :queued(utensil, _) => utensil == requested and would_be_stuck == nobody
+    :jammed(utensil, stuck, _) =>
+      utensil == requested and stuck == would_be_stuck and stuck != nobody
+    :ate(_, _) => false
+  }
+}
+
 pub fn Board.new() -> Board {
   Board { cutlery: Cutlery(), tokens: [starting_tokens; seat_count] }
 }
@@ -33,11 +59,14 @@ pub fn Board.new() -> Board {
 pub fn Board.request(edit self, seat: Seat, utensil: Utensil) -> Outcome {
   proved require not @cutlery.is_waiting(seat)
 
-  // A jam is declared exactly when the request leaves a group stuck, and the diner is one of them.
+  claim answers(result, utensil, jam_after(old @cutlery, seat, utensil))
+  claim describes(result, old @cutlery, @cutlery, seat)
+
+  // The diner who completes a jam is one of those named. Any other request takes nothing away.
   claim if result is :jammed(_, stuck, _) {
-    stuck == jam_after(old @cutlery, seat, utensil) and stuck[seat]
+    stuck[seat]
   } else {
-    jam_after(old @cutlery, seat, utensil) == nobody and only_adds_to(old @cutlery, @cutlery, seat)
+    only_adds_to(old @cutlery, @cutlery, seat)
   }
 
   // Only that diner is fined, and only for a jam.
@@ -63,6 +92,7 @@ pub fn Board.request(edit self, seat: Seat, utensil: Utensil) -> Outcome {
 
   @tokens[seat] -= jam_fine
   handovers = @cutlery.give_up_all(seat)
+  proof cutlery.request_is_withdrawn(old @cutlery, requested, @cutlery, seat, utensil)
   prove every group: Group {
     if is_stuck(@cutlery, group) { group == nobody }
   } by {
@@ -81,10 +111,8 @@ pub fn jam_after(take cutlery: Cutlery, seat: Seat, utensil: Utensil) -> Group {
 }
 
 pub fn Board.eat(edit self, seat: Seat, dish: Dish) -> Outcome {
-  claim every utensil: Utensil {
-    is_given_up((old @cutlery).supply(utensil), @cutlery.supply(utensil), seat)
-  }
-
+  claim result is :ate(eaten, _) and eaten == dish
+  claim describes(result, old @cutlery, @cutlery, seat)
   claim every other in 0..seat_count {
     @tokens[other] == (old @tokens)[other] + if other == seat { dish.worth } else { 0 }
   }

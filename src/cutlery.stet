@@ -60,14 +60,7 @@ pub fn Cutlery.request(edit self, seat: Seat, utensil: Utensil) {
   proved require not @is_waiting(seat)
 
   claim only_adds_to(old self, self, seat)
-
-  // The diner gets what they asked for, or the last place in its queue.
-  spec before = (old self).supply(utensil)
-  claim if before.spare > 0 {
-    @supply(utensil).held[seat] == before.held[seat] + 1
-  } else {
-    @supply(utensil).queue == before.queue + [seat]
-  }
+  claim is_requested(old self, self, seat, utensil)
 
   match utensil {
     :fork => @forks.request(seat)
@@ -99,6 +92,17 @@ fn give_up(edit supply: Supply, utensil: Utensil, seat: Seat) -> List<Handover> 
   supply.release(seat).map(to => Handover { utensil, to })
 }
 
+// The diner has what they asked for, or else the last place in its queue. Nothing else has changed.
+pub spec fn is_requested(before: Cutlery, after: Cutlery, seat: Seat, utensil: Utensil) -> Bool {
+  was = before.supply(utensil)
+  now = after.supply(utensil)
+  now.queue == (if was.spare > 0 { was.queue } else { was.queue + [seat] })
+    and every other in 0..seat_count {
+      now.held[other] == was.held[other] + Int(other == seat and was.spare > 0)
+    }
+    and every kind: Utensil { kind == utensil or after.supply(kind) == before.supply(kind) }
+}
+
 // The diner loses no utensil, and nobody else's hand or wait changes.
 pub spec fn only_adds_to(before: Cutlery, after: Cutlery, seat: Seat) -> Bool {
   every utensil: Utensil {
@@ -121,8 +125,7 @@ pub spec fn is_given_up(before: Supply, after: Supply, seat: Seat) -> Bool {
     and after.held[seat] == 0
     and not after.queue.has(seat)
     and after.copies == before.copies
-    and after.spare >= before.spare
-    and after.spare - before.spare + before.queue.size - after.queue.size >= before.held[seat]
+    and after.spare == before.spare + before.held[seat] - next_in_line(before, seat).size
     and every other in 0..seat_count {
       served = Int(before.queue.has(other)) - Int(after.queue.has(other))
       other == seat or (served >= 0 and after.held[other] == before.held[other] + served)
@@ -190,4 +193,47 @@ proof fn next_in_line_gain(before: Supply, after: Supply, seat: Seat, other: Sea
   require is_given_up(before, after, seat)
 
   claim next_in_line(before, seat).has(other) == (after.held[other] > before.held[other])
+}
+
+// To join a queue and then give everything up is the same as never having joined it.
+pub proof fn request_is_withdrawn(
+  before: Cutlery,
+  queued: Cutlery,
+  after: Cutlery,
+  seat: Seat,
+  requested: Utensil,
+) {
+  require not before.is_waiting(seat) and before.supply(requested).spare == 0
+  require is_requested(before, queued, seat, requested)
+  require every utensil: Utensil {
+    is_given_up(queued.supply(utensil), after.supply(utensil), seat)
+  }
+
+  claim every utensil: Utensil {
+    is_given_up(before.supply(utensil), after.supply(utensil), seat)
+  }
+
+  claim handovers_due(queued, seat) == handovers_due(before, seat)
+
+  place_is_withdrawn(
+    before.supply(requested),
+    queued.supply(requested),
+    after.supply(requested),
+    seat,
+  )
+}
+
+proof fn place_is_withdrawn(before: Supply, queued: Supply, after: Supply, seat: Seat) {
+  require not before.queue.has(seat) and queued.queue == before.queue + [seat]
+  require queued.held == before.held and queued.spare == before.spare
+  require queued.copies == before.copies
+  require is_given_up(queued, after, seat)
+
+  claim is_given_up(before, after, seat)
+  claim next_in_line(queued, seat) == next_in_line(before, seat)
+
+  prove others_in_line(queued, seat) == before.queue
+  prove every other in 0..seat_count {
+    other == seat or queued.queue.has(other) == before.queue.has(other)
+  }
 }

@@ -40,6 +40,7 @@ pub fn Supply.release(edit self, seat: Seat) -> List<Seat> {
   // The front of the queue is served, and the rest keep their order.
   claim result + @queue == old @queue
   claim result.size == min((old @held)[seat], (old @queue).size)
+  claim @spare == old @spare + (old @held)[seat] - result.size
   claim every other in 0..seat_count {
     @held[other] == if other == seat { 0 } else { (old @held)[other] + Int(result.has(other)) }
   }
