@@ -52,6 +52,31 @@ pub spec fn answers(outcome: Outcome, requested: Utensil, would_be_stuck: Group)
   }
 }
 
+// What a move earns the diner who made it.
+pub spec fn reward(outcome: Outcome) -> Int {
+  match outcome {
+    :took(_) | :queued(_, _) => 0
+    :jammed(_, _, _) => -jam_fine
+    :ate(dish, _) => dish.worth
+  }
+}
+
+// Those who are paid are the other diners who hold what is being waited for.
+pub spec fn names_the_holders(wait: Wait, cutlery: Cutlery) -> Bool {
+  every other in 0..seat_count {
+    wait.holders[other] == (other != wait.seat and cutlery.supply(wait.utensil).held[other] > 0)
+  }
+}
+
+// What a wait does to one diner's tokens.
+pub spec fn gain(wait: Wait, seat: Seat) -> Int {
+  if seat == wait.seat {
+    -wait.holders.count(is_holder => is_holder)
+  } else {
+    Int(wait.holders[seat])
+  }
+}
+
 pub fn Board.new() -> Board {
   Board { cutlery: Cutlery(), tokens: [starting_tokens; seat_count] }
 }
@@ -129,6 +154,11 @@ pub fn Board.eat(edit self, seat: Seat, dish: Dish) -> Outcome {
 }
 
 pub fn Board.wait(edit self, seat: Seat, utensil: Utensil) -> Wait {
+  claim result.seat == seat and result.utensil == utensil and names_the_holders(result, @cutlery)
+  claim every other in 0..seat_count {
+    @tokens[other] == (old @tokens)[other] + gain(result, other)
+  }
+
   // Each other holder collects one token, and the waiting diner pays exactly what they collect.
   claim every other in 0..seat_count {
     is_holder = @cutlery.supply(utensil).held[other] > 0

@@ -1,6 +1,9 @@
 // One game: the turns, the secret cards, and which moves are allowed.
 import random { Rng }
-import ./board { Board, Outcome, Wait }
+import ./board {
+  Board, Outcome, Wait, answers, describes, gain, jam_after, names_the_holders, reward,
+}
+import ./cutlery { Cutlery }
 import ./menu { Dish, Utensil }
 import ./seat { Seat, all_seats, seat_count }
 
@@ -84,6 +87,32 @@ pub fn Game.play(edit self, seat: Seat, move: Move) -> Report fails Refusal {
 
   claim if fails { identical(self, old self) }
 
+  // The report is of this move, and says exactly what became of the cutlery.
+  claim if succeeds {
+    result.seat == seat
+      and is_outcome_of(move, result.outcome, old @board, seat)
+      and describes(result.outcome, (old @board).cutlery, @board.cutlery, seat)
+  }
+
+  // The turn passes over just the diners who are in queues, and each has one wait in the report.
+  claim if succeeds {
+    @turns_taken == old @turns_taken + 1 + result.waits.size
+      and are_waits_from(old @turns_taken + 1, result.waits, @board.cutlery)
+  }
+
+  // Tokens change by the move's own meal or fine, by those waits, and in no other way.
+  claim if succeeds {
+    every other in 0..seat_count {
+      own = if other == seat { reward(result.outcome) } else { 0 }
+      @board.tokens[other]
+        == (old @board).tokens[other] + own + result.waits.sum(wait => gain(wait, other))
+    }
+  }
+
+  claim if succeeds {
+    @board.tokens.sum() == (old @board).tokens.sum() + reward(result.outcome)
+  }
+
   if @view(seat).refusal(move) is some(refusal) { fail refusal }
   outcome = match move {
     :request(utensil) => @board.request(seat, utensil)
@@ -94,6 +123,24 @@ pub fn Game.play(edit self, seat: Seat, move: Move) -> Report fails Refusal {
   }
 
   Report { seat, outcome, waits: pass_turn(edit @board, edit @turns_taken) }
+}
+
+spec fn is_outcome_of(move: Move, outcome: Outcome, before: Board, seat: Seat) -> Bool {
+  match move {
+    :request(utensil) => not before.cutlery.is_waiting(seat)
+      and answers(outcome, utensil, jam_after(before.cutlery, seat, utensil))
+    :eat(dish) => outcome is :ate(eaten, _) and eaten == dish
+  }
+}
+
+// There's a wait for each turn from `first` on, by that turn's diner, for what they're queuing for.
+spec fn are_waits_from(first: Int, waits: [Wait], cutlery: Cutlery) -> Bool {
+  every at, wait in waits {
+    first + at < turn_count
+      and wait.seat == (first + at) % seat_count
+      and cutlery.supply(wait.utensil).queue.has(wait.seat)
+      and names_the_holders(wait, cutlery)
+  }
 }
 
 // The eaten card goes under the deck, which therefore never runs out.
@@ -108,6 +155,13 @@ fn pass_turn(edit board: Board, edit turn: Size) -> List<Wait> {
   claim if diner_at(turn) is some(seat) { not board.cutlery.is_waiting(seat) }
   claim turn == old turn + 1 + result.size
   claim every skipped in (old turn + 1)..turn { board.cutlery.is_waiting(skipped % seat_count) }
+  claim are_waits_from(old turn + 1, result, board.cutlery)
+  claim every seat in 0..seat_count {
+    board.tokens[seat] == (old board).tokens[seat] + result.sum(wait => gain(wait, seat))
+  }
+
+  claim board.tokens.sum() == (old board).tokens.sum()
+  claim board.cutlery == (old board).cutlery
 
   var waits = List<Wait>()
   turn += 1
