@@ -113,6 +113,13 @@ pub fn Game.play(edit self, seat: Seat, move: Move) -> Report fails Refusal {
     @board.tokens.sum() == (old @board).tokens.sum() + reward(result.outcome)
   }
 
+  // A meal uses up the diner's card for that dish. No other card moves.
+  claim if succeeds and move is :eat(dish) {
+    is_card_replaced(old self, self, seat, dish)
+  } else {
+    @cards == old @cards and @deck == old @deck
+  }
+
   if @view(seat).refusal(move) is some(refusal) { fail refusal }
   outcome = match move {
     :request(utensil) => @board.request(seat, utensil)
@@ -141,6 +148,14 @@ spec fn are_waits_from(first: Int, waits: [Wait], cutlery: Cutlery) -> Bool {
       and cutlery.supply(wait.utensil).queue.has(wait.seat)
       and names_the_holders(wait, cutlery)
   }
+}
+
+spec fn is_card_replaced(before: Game, after: Game, seat: Seat, dish: Dish) -> Bool {
+  pile = before.deck + [dish]
+  had = before.cards[seat]
+  after.deck == pile[1..]
+    and after.cards[seat] == (if had[0] == dish { [pile[0], had[1]] } else { [had[0], pile[0]] })
+    and every other in 0..seat_count { other == seat or after.cards[other] == before.cards[other] }
 }
 
 // The eaten card goes under the deck, which therefore never runs out.
