@@ -190,5 +190,11 @@ fn pass_turn(edit board: Board, edit turn: Size) -> List<Wait> {
 
 // Everyone who has the most tokens.
 pub fn Game.leaders(self) -> List<Seat> {
+  claim every seat in 0..seat_count {
+    result.has(seat) == every other in 0..seat_count { @board.tokens[seat] >= @board.tokens[other] }
+  }
+
+  claim not result.is_empty()
+
   all_seats.filter(seat => @board.tokens[seat] == @board.tokens.max())
 }

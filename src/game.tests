@@ -55,3 +55,11 @@ test "nobody moves after the last round" {
   expect game.to_move() is none
   expect game.play(0, :request(:fork)) fails :not_your_turn
 }
+
+test "one token decides the game" {
+  var game = rigged()
+  for _ in 0..2 { _ = game.board.eat(3, :spaghetti) }
+  _ = game.board.eat(1, :crab)
+  expect game.board.tokens == [20, 29, 20, 28, 20]
+  expect game.leaders() == [1]
+}
