@@ -1,6 +1,8 @@
 // A game and the people at it: who has which seat, who is told what, and how long a turn may take.
+part secrecy
+
 import random { Rng }
-import ./game { Game, Move, Refusal }
+import ./game { Game, Move, Refusal, same_cards, same_in_public }
 import ./house
 import ./seat { Seat, all_seats, seat_count }
 import ./wording
@@ -56,19 +58,18 @@ pub fn Dinner.is_overdue(self, now: MonotonicTime) -> Bool { now >= @deadline }
 pub fn Dinner.play_if_overdue(edit self, now: MonotonicTime) -> List<Message> {
   if not @is_overdue(now) { return [] }
   seat = @game.to_move() else return []
+  @play_for_house(seat, house.choose(@game.view(seat)), now)
+}
 
-  diner = @diners[seat]
-  notices: List<Message> = if diner.guest is none {
-    []
-  } else {
-    @tell_each(_ => "{diner.name} is lost in thought, so the house makes this move.")
-  }
-
-  reports = @play_seat(seat, house.choose(@game.view(seat)), now) catch _ {
+fn Dinner.play_for_house(edit self, seat: Seat, move: Move, now: MonotonicTime) -> List<Message> {
+  @play_seat(seat, move, now, lateness_notice(@diners[seat])) catch _ {
     panic("the house chose a move that isn't allowed")
   }
+}
 
-  notices + reports
+fn lateness_notice(diner: Diner) -> Text {
+  if diner.guest is none { return "" }
+  "{diner.name} is lost in thought, so the house makes this move.\n"
 }
 
 // The seat keeps its utensils and its place in a queue, so leaving does nothing to the others.
@@ -83,8 +84,14 @@ pub fn Dinner.guests(self) -> List<GuestId> { @diners.filter_map(diner => diner.
 
 pub fn Dinner.has_ended(self) -> Bool { @game.to_move() is none or @guests().is_empty() }
 
-fn Dinner.play_seat(edit self, seat: Seat, move: Move, now: MonotonicTime) -> List<Message> {
-  report = wording.report(@game.play(seat, move), @names())
+fn Dinner.play_seat(
+  edit self,
+  seat: Seat,
+  move: Move,
+  now: MonotonicTime,
+  preface: Str = "",
+) -> List<Message> {
+  report = preface + wording.report(@game.play(seat, move), @names())
   @start_clock(now)
   @tell_each(reader => if @what_follows(reader) is some(next) {
     "{report}\n{next}"
@@ -108,7 +115,18 @@ fn Dinner.start_clock(edit self, now: MonotonicTime) {
 }
 
 fn Dinner.tell_each(self, text_for: fn(Seat) -> Text) -> List<Message> {
+  // Each guest gets one message, which is the one for their own seat, and nobody else gets any.
+  spec seats = guest_seats(@diners)
+  claim result.size == seats.size
+  claim every at, seat in seats {
+    @diners[seat].guest == result[at].to and result[at].text == text_for(seat)
+  }
+
   all_seats.filter_map(seat => Message { to: try @diners[seat].guest, text: text_for(seat) })
+}
+
+spec fn guest_seats(diners: [Diner]) -> [Seat] {
+  all_seats.filter(seat => diners.get(seat) is some(diner) and diner.guest is not none)
 }
 
 fn Dinner.scene(self, seat: Seat) -> Text { wording.scene(@game.view(seat), @names()) }

@@ -54,10 +54,18 @@ pub fn Game.view(self, seat: Seat) -> View {
   View { seat, cards: @cards[seat], board: @board, round, to_move: @to_move() }
 }
 
+// The two games differ at most in their cards.
+pub spec fn same_in_public(one: Game, other: Game) -> Bool {
+  one.board == other.board and one.turns_taken == other.turns_taken
+}
+
+pub spec fn same_cards(one: Game, other: Game, seat: Seat) -> Bool {
+  one.cards[seat] == other.cards[seat]
+}
+
 // A view doesn't depend on the deck, or on anyone else's cards.
 pub proof fn cards_are_secret(one: Game, other: Game, seat: Seat) {
-  require one.board == other.board and one.turns_taken == other.turns_taken
-  require one.cards[seat] == other.cards[seat]
+  require same_in_public(one, other) and same_cards(one, other, seat)
 
   claim one.view(seat) == other.view(seat)
 }

@@ -9,6 +9,9 @@ pub const names: List<Text> = ["Hypatia", "Plato", "Laozi", "Kant", "Arendt"]
 // Eats if it can. Otherwise it avoids a fine, works toward its nearest dish, and would rather not
 // queue, in that order.
 pub fn choose(view: View) -> Move {
+  // On its turn, the house's move is never refused.
+  claim if view.to_move == view.seat { view.refusal(result) is none }
+
   cutlery = view.board.cutlery
   if cutlery.is_waiting(view.seat) { panic("a diner in a queue has no move to choose") }
 

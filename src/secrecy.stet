@@ -1,0 +1,120 @@
+// Proves that nothing a dinner tells a guest depends on the deck or on anyone else's cards. Each
+// function does the same thing at two dinners that differ only in those, and compares what the
+// guest is told. The server never calls them.
+part of dinner
+
+// The dinners differ at most in the deck, and in cards that aren't the reader's.
+spec fn look_alike(one: Dinner, other: Dinner, reader: GuestId) -> Bool {
+  identical(one.diners, other.diners)
+    and one.diners.size == seat_count
+    and one.deadline == other.deadline
+    and same_in_public(one.game, other.game)
+    and holds_alike(one, other, reader)
+}
+
+spec fn holds_alike(one: Dinner, other: Dinner, reader: GuestId) -> Bool {
+  every seat in 0..seat_count {
+    one.diners.get(seat)?.guest != reader or same_cards(one.game, other.game, seat)
+  }
+}
+
+spec fn read_alike(one: [Message], other: [Message], reader: GuestId) -> Bool {
+  one.size == other.size and every at in 0..one.size {
+    one[at].to == other[at].to and (one[at].to != reader or one[at].text == other[at].text)
+  }
+}
+
+pub fn opening_keeps_secrets(one: Dinner, other: Dinner, reader: GuestId) -> ProofOnly<Bool> {
+  proved require look_alike(one, other, reader)
+
+  claim result
+
+  told = one.opening()
+  other_told = other.opening()
+  proof_only(read_alike(told, other_told, reader))
+}
+
+pub proof fn look_keeps_secrets(one: Dinner, other: Dinner, reader: GuestId) {
+  require look_alike(one, other, reader) and one.diners.any(diner => diner.guest == reader)
+
+  claim one.look(reader) == other.look(reader)
+}
+
+pub fn leaving_keeps_secrets(
+  edit one: Dinner,
+  edit other: Dinner,
+  reader: GuestId,
+  leaver: GuestId,
+  now: MonotonicTime,
+) -> ProofOnly<Bool> {
+  proved require look_alike(one, other, reader)
+
+  claim result
+
+  told = one.leave(leaver, now)
+  other_told = other.leave(leaver, now)
+  proof_only(read_alike(told, other_told, reader) and look_alike(one, other, reader))
+}
+
+type Reply = accepted(List<Message>) | refused(Refusal)
+
+fn reply_to(edit dinner: Dinner, mover: GuestId, move: Move, now: MonotonicTime) -> Reply {
+  :accepted(dinner.play(mover, move, now) catch refusal { return :refused(refusal) })
+}
+
+// This covers refusals too, and leaves the dinners alike for whatever happens next.
+pub fn move_keeps_secrets(
+  edit one: Dinner,
+  edit other: Dinner,
+  reader: GuestId,
+  mover: GuestId,
+  move: Move,
+  now: MonotonicTime,
+) -> ProofOnly<Bool> fails nothing {
+  proved require look_alike(one, other, reader)
+
+  claim result
+
+  reply = reply_to(edit one, mover, move, now)
+  other_reply = reply_to(edit other, mover, move, now)
+  spec is_own_meal = mover == reader and move is :eat(_)
+  proof_only(
+    match (reply, other_reply) {
+      // The reader is told which card they drew.
+      (:accepted(_), :accepted(_)) if is_own_meal and not holds_alike(one, other, reader) => true
+      (:accepted(told), :accepted(other_told)) =>
+        read_alike(told, other_told, reader) and look_alike(one, other, reader)
+      // Only the mover hears a refusal, and only a meal's may depend on their cards.
+      else => reply == other_reply or (mover != reader and move is :eat(_))
+    }
+  )
+}
+
+// The house chooses by the cards of the seat that it plays, as a person would. So this is about
+// telling of a move once it has been chosen.
+pub fn house_keeps_secrets(
+  edit one: Dinner,
+  edit other: Dinner,
+  reader: GuestId,
+  seat: Seat,
+  move: Move,
+  now: MonotonicTime,
+) -> ProofOnly<Bool> {
+  proved require look_alike(one, other, reader)
+
+  claim result
+
+  spec is_own_meal = one.diners[seat].guest == reader and move is :eat(_)
+  told = one.play_for_house(seat, move, now)
+  other_told = other.play_for_house(seat, move, now)
+
+  // These steps keep the search short.
+  prove same_in_public(one.game, other.game)
+  prove is_own_meal or holds_alike(one, other, reader)
+  prove if holds_alike(one, other, reader) { look_alike(one, other, reader) }
+  prove told.size == other_told.size
+  proof_only(
+    (is_own_meal and not holds_alike(one, other, reader))
+      or (read_alike(told, other_told, reader) and look_alike(one, other, reader))
+  )
+}
