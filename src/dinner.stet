@@ -49,6 +49,16 @@ pub fn Dinner.look(self, guest: GuestId) -> Text { @scene(@seat_of(guest)) }
 
 pub fn Dinner.play(edit self, guest: GuestId, move: Move, now: MonotonicTime) -> List<Message>
     fails Refusal {
+  // A guest only ever moves for their own seat, on its turn, and may make any move that it may.
+  claim if succeeds {
+    (old @game).to_move() is some(seat) and (old @diners)[seat].guest == guest
+  }
+
+  claim succeeds == ((old @game).view((old self).seat_of(guest)).refusal(move) is none)
+
+  // A refused move costs no turn, and doesn't stop the clock.
+  claim if fails { identical(self, old self) }
+
   @play_seat(@seat_of(guest), move, now)
 }
 
@@ -56,6 +66,8 @@ pub fn Dinner.is_overdue(self, now: MonotonicTime) -> Bool { now >= @deadline }
 
 // Has the house move, for a seat of its own or for a guest whose time has run out.
 pub fn Dinner.play_if_overdue(edit self, now: MonotonicTime) -> List<Message> {
+  claim if now < old @deadline { result.is_empty() and identical(self, old self) }
+
   if not @is_overdue(now) { return [] }
   seat = @game.to_move() else return []
   @play_for_house(seat, house.choose(@game.view(seat)), now)
@@ -74,6 +86,8 @@ fn lateness_notice(diner: Diner) -> Text {
 
 // The seat keeps its utensils and its place in a queue, so leaving does nothing to the others.
 pub fn Dinner.leave(edit self, guest: GuestId, now: MonotonicTime) -> List<Message> {
+  claim identical(@game, old @game)
+
   seat = @seat_of(guest)
   @diners[seat].guest = none
   if @game.to_move() == seat { @start_clock(now) }
@@ -134,6 +148,8 @@ fn Dinner.scene(self, seat: Seat) -> Text { wording.scene(@game.view(seat), @nam
 fn Dinner.names(self) -> List<Text> { @diners.map(diner => diner.name) }
 
 fn Dinner.seat_of(self, guest: GuestId) -> Seat {
+  claim @diners[result].guest == guest
+
   all_seats.first_where(seat => @diners[seat].guest == guest)
     else panic("the guest isn't at this dinner")
 }
