@@ -17,6 +17,20 @@ test "the house fills the table, and doesn't use a guest's name" {
   expect dinner.guests() == [GuestId(0)]
 }
 
+test "every diner is as likely to have one seat as another, whoever joined first" {
+  party = ["Ann", "Bob", "Cy", "Di", "Ed"][..each(1, 2, 5)]
+  var seated = Map<(Int, Text), Int>()
+  for seed in 0..1000 {
+    for seat, name in dinner_for(party, seed, Clock.monotonic()).names() {
+      seated.increment((seat, name))
+    }
+  }
+
+  // A fair lot gives each 200, give or take 13.
+  expect seated.size == 25
+  expect seated.all((_, count) => 150 <= count <= 250)
+}
+
 test "a guest has a minute to move, which a refused move doesn't extend" {
   start = Clock.monotonic()
   var dinner = full_table(start)

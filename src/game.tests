@@ -16,6 +16,21 @@ test "a deal uses each card once" (seed: Int) {
   for dish in Dish.all { expect every_card.count(card => card == dish) == 3 }
 }
 
+test "every dish is as likely as another, in each hand and on top of the deck" {
+  var dealt = Map<(Int, Dish), Int>()
+  for seed in 0..2400 {
+    var rng = random.new(seed)
+    game = Game.new(edit rng)
+    for place, dish in game.cards.flat_map(hand => [hand[0], hand[1]]) + [game.deck[0]] {
+      dealt.increment((place, dish))
+    }
+  }
+
+  // A fair deal gives each 300, give or take 16.
+  expect dealt.size == 11 * Dish.all.size
+  expect dealt.all((_, count) => 235 <= count <= 365)
+}
+
 test "a move needs the turn, the card and the utensils" {
   var game = rigged()
   expect game.play(1, :request(:fork)) fails :not_your_turn

@@ -1,3 +1,5 @@
+import clock { FakeRandom }
+
 test "nothing is kept once everyone has left" {
   var hall = Hall {}, tx = Tx.for_test()
   guests = List.filled_by(7, _ => hall.arrive())
@@ -29,4 +31,35 @@ test "a dinner that's called off sends its guests back to the foyer" {
   hall.play_if_overdue(edit tx, id)
   expect hall.take_outbox(guest).text.contains("a fault in the server")
   expect hall.dinners.is_empty() and not hall.is_seated(guest)
+}
+
+// What Ann first sees of a dinner with the house.
+fn Hall.dine_alone(edit self) -> Text {
+  var tx = Tx.for_test()
+  guest = @arrive()
+  @join(edit tx, guest, "Ann")
+  @start(edit tx, guest)
+  @take_outbox(guest).text
+}
+
+fn expect_variety(openings: [Text]) {
+  hands = openings.map(text => text.lines().filter(line => line.contains("Your card:")).join(""))
+  seatings = openings.map(text => text.lines().filter(line => line.contains(" holds ")).join(""))
+  expect Set.of(hands).size > openings.size / 2
+  expect Set.of(seatings).size > openings.size / 2
+}
+
+test "each dinner has a deal and seats of its own" with Random = FakeRandom {} {
+  var hall = Hall {}
+  expect_variety(List.filled_by(20, _ => hall.dine_alone()))
+}
+
+test "a server's first dinner can't be foretold from its clock or its ids" {
+  var openings = List<Text>()
+  for seed in 1..=20 {
+    var hall = Hall {}
+    with Random = FakeRandom { seed: u64(seed) } { openings.push(hall.dine_alone()) }
+  }
+
+  expect_variety(openings)
 }
