@@ -11,6 +11,12 @@ fn full_table(now: MonotonicTime) -> Dinner { dinner_for(["Ann", "Bob", "Cy", "D
 
 fn Dinner.guest_at(self, seat: Seat) -> GuestId { @diners[seat].guest else panic("it's the house") }
 
+pub fn redeal_around(edit dinner: Dinner, guest: GuestId, edit rng: Rng) {
+  game.redeal_around(edit dinner.game, dinner.seat_of(guest), edit rng)
+}
+
+pub fn guest_to_move(dinner: Dinner) -> GuestId? { dinner.diners[try dinner.game.to_move()].guest }
+
 test "the house fills the table, and doesn't use a guest's name" {
   dinner = dinner_for(["Plato"], 1, Clock.monotonic())
   expect dinner.names().sorted() == ["Arendt", "Hypatia", "Kant", "Laozi", "Plato"]

@@ -9,6 +9,16 @@ fn Game.request_each(edit self, utensils: [Utensil]) {
   }
 }
 
+// Deals again all that this seat can't see, apart from the card that it would draw next.
+pub fn redeal_around(edit game: Game, seat: Seat, edit rng: Rng) {
+  others = all_seats.filter(other => other != seat)
+  var hidden =
+    game.deck.split_off(1) + others.flat_map(other => [game.cards[other][0], game.cards[other][1]])
+  rng.shuffle(edit hidden)
+  for other in others { game.cards[other] = [hidden.remove(0), hidden.remove(0)] }
+  game.deck.append(hidden)
+}
+
 test "a deal uses each card once" (seed: Int) {
   var rng = random.new(seed)
   game = Game.new(edit rng)

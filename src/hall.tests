@@ -1,5 +1,20 @@
 import clock { FakeRandom }
 
+pub fn empty_hall() -> Hall { Hall {} }
+
+pub fn dinner_of(hall: Hall, guest: GuestId) -> read Dinner? {
+  :dining(id) = hall.guests.at(guest).place else return none
+  hall.dinners.get(id)
+}
+
+// A copy of the hall, in which the cards that this guest can't see have been dealt again.
+pub fn twin_of(hall: Hall, guest: GuestId, edit rng: random.Rng) -> Hall {
+  :dining(id) = hall.guests.at(guest).place else panic("the guest isn't dining")
+  var twin = copy hall
+  dinner.redeal_around(edit twin.dinners.at_to_edit(id), guest, edit rng)
+  twin
+}
+
 test "nothing is kept once everyone has left" {
   var hall = Hall {}, tx = Tx.for_test()
   guests = List.filled_by(7, _ => hall.arrive())
