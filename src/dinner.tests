@@ -17,6 +17,13 @@ pub fn redeal_around(edit dinner: Dinner, guest: GuestId, edit rng: Rng) {
 
 pub fn guest_to_move(dinner: Dinner) -> GuestId? { dinner.diners[try dinner.game.to_move()].guest }
 
+// Leaves the dinner as a bug might, so that the next move panics.
+pub fn break_up(edit dinner: Dinner) {
+  _ = dinner.diners.remove(
+    dinner.diners.find_where(diner => diner.guest is none) else panic("the house has no seat")
+  )
+}
+
 test "the house fills the table, and doesn't use a guest's name" {
   dinner = dinner_for(["Plato"], 1, Clock.monotonic())
   expect dinner.names().sorted() == ["Arendt", "Hypatia", "Kant", "Laozi", "Plato"]

@@ -15,6 +15,14 @@ pub fn twin_of(hall: Hall, guest: GuestId, edit rng: random.Rng) -> Hall {
   twin
 }
 
+pub fn break_dinner(edit hall: Hall, guest: GuestId) {
+  :dining(id) = hall.guests.at(guest).place else panic("the guest isn't dining")
+  dinner.break_up(edit hall.dinners.at_to_edit(id))
+}
+
+// After this, telling the guest anything panics.
+pub fn lose_guest(edit hall: Hall, guest: GuestId) { hall.guests.remove(guest) }
+
 test "nothing is kept once everyone has left" {
   var hall = Hall {}, tx = Tx.for_test()
   guests = List.filled_by(7, _ => hall.arrive())

@@ -1,0 +1,40 @@
+import sim
+import ./dinner { GuestId }
+import ./hall { break_dinner, lose_guest }
+
+fn dine_alone(name: Str) -> GuestId {
+  shared_state.change(Shared, (state, tx) => {
+    guest = state.arrive()
+    state.join(edit tx, guest, name)
+    state.start(edit tx, guest)
+    guest
+  })
+}
+
+fn told(guest: GuestId) -> Text {
+  shared_state.change(Shared, (state, _) => state.take_outbox(guest)).text
+}
+
+test "a panic in the house's move calls off that dinner, and no other" with Shared = hall.new() {
+  sim.allow_panics(1)
+  (ann, bob) = (dine_alone("Ann"), dine_alone("Bob"))
+  shared_state.change(Shared, (state, _) => break_dinner(edit state, ann))
+  _ = tasks.within(25m, run)
+
+  expect told(ann).ends_with("""
+    Sorry, a fault in the server has ended this dinner.
+    Say 'join NAME' to dine again, or 'quit'.
+
+    """)
+  expect told(bob).contains("Dinner is over.")
+}
+
+test "a panic while calling off a dinner doesn't stop the others" with Shared = hall.new() {
+  sim.allow_panics(4)  // one in the move and one in calling off, at each of two ticks
+  (ann, bob) = (dine_alone("Ann"), dine_alone("Bob"))
+  shared_state.change(Shared, (state, _) => lose_guest(edit state, ann))
+  _ = tasks.sleep(1m)
+  _ = tasks.within(250ms, run)
+
+  expect told(bob).contains(" takes a ")
+}
