@@ -43,6 +43,7 @@ expect parse("request\tspoon") == :play(:request(:spoon))
 expect parse("spoon") == :play(:request(:spoon))
 expect parse("eat crab") == :play(:eat(:crab))
 expect parse([0xff]) fails _
+expect parse("join {"a".repeat(16)}") is :join(_)
 expect parse("join {"a".repeat(17)}") fails _
 
 expect parse(

@@ -90,3 +90,25 @@ test "a guest only ever reads of their own cards, and of dishes as they're eaten
     messages = dinner.play_if_overdue(dinner.deadline)
   }
 }
+
+test "the house takes a second over each move, and isn't said to be late" {
+  start = Clock.monotonic()
+  var dinner = full_table(start)
+  for seat in [0, 1] { _ = dinner.leave(dinner.guest_at(seat), start) }
+  for second in 1..=2 {
+    expect dinner.play_if_overdue(start + 1s * second - 1ms) == []
+    told = dinner.play_if_overdue(start + 1s * second)
+    expect told[0].text.starts_with("{dinner.diners[second - 1].name} takes a ")
+  }
+}
+
+test "a dinner goes on until its last person leaves" {
+  now = Clock.monotonic()
+  var dinner = full_table(now)
+  for guest in dinner.guests() {
+    expect not dinner.has_ended()
+    _ = dinner.leave(guest, now)
+  }
+
+  expect dinner.has_ended()
+}

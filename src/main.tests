@@ -187,3 +187,56 @@ test "a player who never moves still hears the results" with scenarios {
     expect receive("ann").contains("Dinner is over.")
   })
 }
+
+test "a line may have 256 bytes, and no more" with scenarios {
+  with_server(() => {
+    _ = receive("ann")
+    expect send("ann", "{"menu".pad_end(256)}\n").starts_with("The menu:")
+    expect send("ann", "{"menu".pad_end(257)}\n") == "That line is too long. Goodbye.\n"
+  })
+}
+
+test "a player hears others in the middle of a line, and has a minute to finish it" with scenarios {
+  with_server(() => {
+    _ = send("ann", "join ann\nlo")
+    wait(55s)
+    _ = send("bob", "join bob\n")
+    expect receive("ann").starts_with("Seated: Ann and Bob.")
+    wait(5s)
+    expect receive("ann") == "You have been silent for too long. Goodbye.\n"
+    expect receive("bob").starts_with("Seated: Bob.")
+  })
+}
+
+test "a visitor may be silent for ten minutes, and a seated player for two hours" with scenarios {
+  with_server(() => {
+    (line, limit) = each(("menu\n", 10m), ("join ann\n", 2h))
+    _ = send("ann", line)
+    wait(limit - 5s)
+    expect receive("ann") == ""
+    wait(5s)
+    expect receive("ann") == "You have been silent for too long. Goodbye.\n"
+  })
+}
+
+test "a mistyped command costs no turn, and doesn't stop the clock" with scenarios {
+  with_server(() => {
+    first = seat_five(five)
+    wait(50s)
+    expect send(first, "frok\neat crab\n").count("Sorry") == 2
+    expect send(first, "look\n").contains("Your turn:")
+    wait(10s)
+    expect receive(first).starts_with("{first} is lost in thought")
+  })
+}
+
+test "a player who quits can't get their seat back" with scenarios {
+  with_server(() => {
+    _ = seat_five(five)
+    expect send("Ann", "quit\n") == "Goodbye.\n"
+    close("Ann")
+    expect receive("Bob").starts_with("Ann has left")
+    expect send("Ann", "join ann\n").contains("Seated: Ann. Wait for 4 more")
+    expect send("Ann", "look\n").contains("dinner hasn't begun")
+  })
+}

@@ -55,3 +55,14 @@ test "a tie is shared, and a debt comes last" {
     Tokens: Bob 30, Di 30, Ed 9, Cy 7, Ann -2
     """
 }
+
+test "a lone winner wins" {
+  expect results([20, 29, 20, 28, 20], [1], diners).starts_with("Dinner is over. Bob wins!\n")
+}
+
+test refusal {
+  :not_your_turn            => "Sorry, it isn't your turn."
+  :holds_every_copy(:spoon) => "Sorry, you already hold every spoon."
+  :no_card(:crab)           => "Sorry, you have no crab card."
+  :not_equipped(:crab)      => "Sorry, crab needs 2 forks and 1 nutcracker."
+}
