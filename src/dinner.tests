@@ -15,6 +15,8 @@ pub fn redeal_around(edit dinner: Dinner, guest: GuestId, edit rng: Rng) {
   game.redeal_around(edit dinner.game, dinner.seat_of(guest), edit rng)
 }
 
+pub fn deal_of(dinner: Dinner) -> Text { "{all_seats.map(seat => dinner.game.view(seat).cards)}" }
+
 pub fn guest_to_move(dinner: Dinner) -> GuestId? { dinner.diners[try dinner.game.to_move()].guest }
 
 // Leaves the dinner as a bug might, so that the next move panics.
@@ -111,4 +113,23 @@ test "a dinner goes on until its last person leaves" {
   }
 
   expect dinner.has_ended()
+}
+
+test "the winners who are announced have the most tokens, through ties and near misses" {
+  var margins = Set<Int>()
+  for seed in 0..60 {
+    var dinner = dinner_for(["Ann"], seed, Clock.monotonic()), told = List<Message>()
+    while not dinner.has_ended() { told = dinner.play_if_overdue(dinner.deadline) }
+
+    verdict = told[0].text.lines().first_where(line => line.starts_with("Dinner is over."))
+      else panic("no verdict")
+    scores = dinner.game.board.tokens.sorted()
+    for seat, name in dinner.names() {
+      expect verdict.contains(name) == (dinner.game.board.tokens[seat] == scores[4])
+    }
+
+    margins.add(scores[4] - scores[3])
+  }
+
+  expect margins.has(0) and margins.has(1)
 }

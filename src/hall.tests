@@ -75,6 +75,11 @@ fn expect_variety(openings: [Text]) {
 test "each dinner has a deal and seats of its own" with Random = FakeRandom {} {
   var hall = Hall {}
   expect_variety(List.filled_by(20, _ => hall.dine_alone()))
+
+  // No two are dealt alike, as some would be if there were few seeds to try.
+  for _ in 0..300 { _ = hall.dine_alone() }
+  dinners = hall.dinners.keys().map(id => hall.dinners.at(id))
+  expect Set.of(dinners.map(each => dinner.deal_of(each))).size == dinners.size
 }
 
 test "a server's first dinner can't be foretold from its clock or its ids" {

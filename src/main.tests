@@ -240,3 +240,18 @@ test "a player who quits can't get their seat back" with scenarios {
     expect send("Ann", "look\n").contains("dinner hasn't begun")
   })
 }
+
+test "a player who stops reading is cut off, and gives up their seat" with scenarios {
+  with_server(() => {
+    _ = send("ann", "join ann\n")
+    for _ in 0..900 {
+      _ = write_bytes("bob", "join bob\n", 10ms)
+      close("bob")
+    }
+
+    reply = write_bytes("ann", "", 1s)
+    expect reply.bytes().ends_with("You have fallen too far behind. Goodbye.\n")
+    expect reply.is_closed()
+    expect send("cy", "join cy\n").contains("Seated: Cy.")
+  })
+}

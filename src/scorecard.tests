@@ -12,6 +12,9 @@ type Scorecard {
   pieces: List<(Text, Text)> = [],  // a holder and a utensil
   line: List<(Text, Text)> = [],    // a diner and what they wait for, in order of arrival
   offer: List<Text> = [],           // the player's moves, on their turn
+  seats: List<Text> = [],
+  turns: Int = 0,
+  queues_shown: Int = 0,  // in the latest table
   is_over: Bool = false,
 }
 
@@ -21,6 +24,15 @@ fn Scorecard.tokens_of(edit self, name: Str) -> edit Int { @tokens.get_or_insert
 
 fn Scorecard.queue(self, kind: Str) -> List<Text> {
   @line.filter(entry => entry.1 == kind).map(entry => entry.0)
+}
+
+fn Scorecard.to_move(self) -> Text { @seats[@turns % 5] }
+
+// Whether no chain of holders leads from this diner to one who isn't waiting.
+fn Scorecard.is_stuck(self, name: Str, links_left: Int = 5) -> Bool {
+  (_, kind) = @line.first_where(entry => entry.0 == name) else return false
+  holders = @pieces.filter(piece => piece.1 == kind)
+  links_left == 0 or holders.all(piece => @is_stuck(piece.0, links_left - 1))
 }
 
 fn Scorecard.put_down(edit self, name: Str, earned: Int) {
@@ -43,8 +55,14 @@ fn Scorecard.read(edit self, text: Str) {
 }
 
 fn Scorecard.record(edit self, words: [Str]) {
+  if words is [name, "takes" | "queues" | "asks" | "eats" | "waits", ..] {
+    expect name == @to_move()
+    @turns += 1
+  }
+
   match words {
     [name, "takes", "a", kind] => @pieces.push((name, kind))
+    [name, "asks", "for", "a", kind] => @line.push((name, kind))
     [name, "queues", "for", "a", kind, "in", "place", place] => {
       @line.push((name, kind))
       expect @queue(kind).size == number(place)
@@ -73,7 +91,18 @@ fn Scorecard.check(edit self, words: [Str]) {
       @check_row(name, number(tokens), words[5..])
     }
     [name, tokens, _, "holds", ..] => @check_row(name, number(tokens), words[4..])
-    ["Queue", "for", "a", kind, ..] => expect words[4..].join(" ") == @queue(kind).join(" ")
+    ["Queue", "for", "a", kind, ..] => {
+      expect words[4..].join(" ") == @queue(kind).join(" ")
+      @queues_shown += 1
+    }
+    ["---", "Round", round, ..] => {
+      expect number(round) == 1 + @turns / 5
+      @queues_shown = 0
+    }
+    ["Your", "card", ..] => expect @queues_shown == kinds.count(kind => not @queue(kind).is_empty())
+    ["Your", "turn", ..] => expect @player == @to_move()
+    ["It's", owner, "turn"] => expect owner == "{@to_move()}'s"
+    ["JAM", ..] => for name in @seats { expect words.has(name) == @is_stuck(name) }
     ["Dinner", "is", "over", ..] => {
       winners = words[3..].filter(word => word is not "wins" | "share" | "the" | "win")
       for name, tokens in @tokens {
@@ -81,7 +110,7 @@ fn Scorecard.check(edit self, words: [Str]) {
       }
     }
     ["Tokens", ..] => {
-      expect words.size == 11
+      expect words.size == 11 and @turns == 100
       for score in words[1..].chunks(2) { expect @tokens_of(score[0]) == number(score[1]) }
       @is_over = true
     }
@@ -91,6 +120,7 @@ fn Scorecard.check(edit self, words: [Str]) {
 
 // `hand` is like "2 forks 1 spoon", or "nothing".
 fn Scorecard.check_row(edit self, name: Str, tokens: Int, hand: [Str]) {
+  @seats.push_unique(name)
   expect @tokens_of(name) == tokens
   for kind in kinds {
     shown = if hand.find_where(word => word.starts_with(kind)) is some(at) {
@@ -116,6 +146,11 @@ fn follow_dinner(names: [Text], seed: Int) -> Text {
       card.read(text)
       if card.player == names[0] { transcript.add(text) }
     }
+  }
+
+  // Everyone is free to dine again.
+  for name in names {
+    expect send(name, "look\n").starts_with("Sorry, you have no seat.")
   }
 
   transcript

@@ -66,3 +66,11 @@ test refusal {
   :no_card(:crab)           => "Sorry, you have no crab card."
   :not_equipped(:crab)      => "Sorry, crab needs 2 forks and 1 nutcracker."
 }
+
+test "a scene offers a meal for either card, and no move on someone else's turn" {
+  var board = standoff()
+  _ = board.request(1, :fork)
+  view = View { seat: 1, cards: [:sorbet, :lobster], board, round: 4, to_move: 1 }
+  expect scene(view, diners).ends_with("\nYour turn: eat lobster | request fork | request spoon")
+  expect scene(View { ..view, to_move: 2 }, diners).ends_with(", and earns 5\nIt's Cy's turn.")
+}
