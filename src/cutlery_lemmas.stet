@@ -83,9 +83,4 @@ proof fn place_is_withdrawn(before: Supply, queued: Supply, after: Supply, seat:
 
   claim is_given_up(before, after, seat)
   claim next_in_line(queued, seat) == next_in_line(before, seat)
-
-  prove others_in_line(queued, seat) == before.queue
-  prove every other in 0..seat_count {
-    other == seat or queued.queue.has(other) == before.queue.has(other)
-  }
 }

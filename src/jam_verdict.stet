@@ -26,6 +26,8 @@ pub fn named_diner_is_never_freed(
     match action {
       :request(utensil) => {
         cutlery.request(seat, utensil)
+
+        // The named diners are all in queues, so this one is outside their group.
         proof jam.outsider_requests(before, cutlery, seat, named)
       }
       :finish => {

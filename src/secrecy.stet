@@ -56,13 +56,31 @@ pub fn leaving_keeps_secrets(
   proof_only(read_alike(told, other_told, reader) and look_alike(one, other, reader))
 }
 
-type Reply = accepted(List<Message>) | refused(Refusal)
+// Only the mover hears a refusal, and it changes nothing. Someone else's meal is left out, since
+// whether that's accepted has to depend on their cards.
+pub fn refusal_keeps_secrets(
+  edit one: Dinner,
+  edit other: Dinner,
+  reader: GuestId,
+  mover: GuestId,
+  move: Move,
+  now: MonotonicTime,
+) -> ProofOnly<Bool> fails nothing {
+  proved require look_alike(one, other, reader) and (mover == reader or move is :request(_))
 
-fn reply_to(edit dinner: Dinner, mover: GuestId, move: Move, now: MonotonicTime) -> Reply {
-  :accepted(dinner.play(mover, move, now) catch refusal { return :refused(refusal) })
+  claim result
+
+  refusal = refusal_of(edit one, mover, move, now)
+  other_refusal = refusal_of(edit other, mover, move, now)
+  proof_only(refusal == other_refusal)
 }
 
-// This covers refusals too, and leaves the dinners alike for whatever happens next.
+fn refusal_of(edit dinner: Dinner, mover: GuestId, move: Move, now: MonotonicTime) -> Refusal? {
+  _ = dinner.play(mover, move, now) catch refusal { return refusal }
+  none
+}
+
+// An accepted move leaves the dinners alike, unless the reader has eaten and drawn different cards.
 pub fn move_keeps_secrets(
   edit one: Dinner,
   edit other: Dinner,
@@ -75,18 +93,28 @@ pub fn move_keeps_secrets(
 
   claim result
 
-  reply = reply_to(edit one, mover, move, now)
-  other_reply = reply_to(edit other, mover, move, now)
   spec is_own_meal = mover == reader and move is :eat(_)
+
+  // Finding the seat is a loop, whose two runs are compared here on their own.
+  (own, other_own) = (one.seat_of(mover), other.seat_of(mover))
+  prove own == other_own
+  told = one.play(mover, move, now) catch _ { return proof_only(true) }
+  other_told = other.play(mover, move, now) catch _ { return proof_only(true) }
+
+  // These steps keep the search short.
+  prove same_in_public(one.game, other.game)
+  prove is_own_meal or holds_alike(one, other, reader)
+  prove if holds_alike(one, other, reader) { look_alike(one, other, reader) }
+  prove told.size == other_told.size
+  prove every at in 0..told.size { told[at].to == other_told[at].to }
+  prove one.names() == other.names()
+  prove every seat in 0..seat_count {
+    if same_cards(one.game, other.game, seat) { one.what_follows(seat) == other.what_follows(seat) }
+  }
+
   proof_only(
-    match (reply, other_reply) {
-      // The reader is told which card they drew.
-      (:accepted(_), :accepted(_)) if is_own_meal and not holds_alike(one, other, reader) => true
-      (:accepted(told), :accepted(other_told)) =>
-        read_alike(told, other_told, reader) and look_alike(one, other, reader)
-      // Only the mover hears a refusal, and only a meal's may depend on their cards.
-      else => reply == other_reply or (mover != reader and move is :eat(_))
-    }
+    (is_own_meal and not holds_alike(one, other, reader))
+      or (read_alike(told, other_told, reader) and look_alike(one, other, reader))
   )
 }
 
@@ -113,6 +141,12 @@ pub fn house_keeps_secrets(
   prove is_own_meal or holds_alike(one, other, reader)
   prove if holds_alike(one, other, reader) { look_alike(one, other, reader) }
   prove told.size == other_told.size
+  prove every at in 0..told.size { told[at].to == other_told[at].to }
+  prove one.names() == other.names()
+  prove every each in 0..seat_count {
+    if same_cards(one.game, other.game, each) { one.what_follows(each) == other.what_follows(each) }
+  }
+
   proof_only(
     (is_own_meal and not holds_alike(one, other, reader))
       or (read_alike(told, other_told, reader) and look_alike(one, other, reader))
