@@ -94,10 +94,6 @@ pub fn move_keeps_secrets(
   claim result
 
   spec is_own_meal = mover == reader and move is :eat(_)
-
-  // Finding the seat is a loop, whose two runs are compared here on their own.
-  (own, other_own) = (one.seat_of(mover), other.seat_of(mover))
-  prove own == other_own
   told = one.play(mover, move, now) catch _ { return proof_only(true) }
   other_told = other.play(mover, move, now) catch _ { return proof_only(true) }
 
@@ -106,12 +102,6 @@ pub fn move_keeps_secrets(
   prove is_own_meal or holds_alike(one, other, reader)
   prove if holds_alike(one, other, reader) { look_alike(one, other, reader) }
   prove told.size == other_told.size
-  prove every at in 0..told.size { told[at].to == other_told[at].to }
-  prove one.names() == other.names()
-  prove every seat in 0..seat_count {
-    if same_cards(one.game, other.game, seat) { one.what_follows(seat) == other.what_follows(seat) }
-  }
-
   proof_only(
     (is_own_meal and not holds_alike(one, other, reader))
       or (read_alike(told, other_told, reader) and look_alike(one, other, reader))
@@ -141,12 +131,6 @@ pub fn house_keeps_secrets(
   prove is_own_meal or holds_alike(one, other, reader)
   prove if holds_alike(one, other, reader) { look_alike(one, other, reader) }
   prove told.size == other_told.size
-  prove every at in 0..told.size { told[at].to == other_told[at].to }
-  prove one.names() == other.names()
-  prove every each in 0..seat_count {
-    if same_cards(one.game, other.game, each) { one.what_follows(each) == other.what_follows(each) }
-  }
-
   proof_only(
     (is_own_meal and not holds_alike(one, other, reader))
       or (read_alike(told, other_told, reader) and look_alike(one, other, reader))
