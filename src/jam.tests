@@ -2,7 +2,11 @@ import ./seat { all_seats }
 
 fn after(requests: [(Seat, Utensil)]) -> Cutlery {
   var cutlery = Cutlery()
-  for (seat, utensil) in requests { cutlery.request(seat, utensil) }
+  for (seat, utensil) in requests {
+    if cutlery.is_waiting(seat) { panic("a diner in a queue can't make a request") }
+    cutlery.request(seat, utensil)
+  }
+
   cutlery
 }
 
