@@ -1,6 +1,9 @@
 # Notes
 
 ## Open questions
+- **Should an eaten card go under the deck, as it used to?** We assume not. Anyone who watched the
+  meals then knew every card that was drawn from the 15th meal on, which was nearly half of all
+  draws, and the spec calls the cards secret. So it's now shuffled back in.
 - **Do the secret cards count toward a jam?** We assume not. A jam is worked out from the hands and
   the queues, supposing that any diner who isn't in a queue can finish a meal. So a player can see
   a fine coming, and a verdict gives no card away. The cost is that diners whose cards already doom
@@ -23,7 +26,8 @@
 - Everyone who is stuck is named, including a diner with empty hands who is queuing behind the jam.
 - A diner can go into debt, so waiting and jamming always cost something. A tie is a shared win.
 - A diner may request a utensil that their cards don't need, unless they already hold every copy.
-- The deck has three cards of each dish, and an eaten card goes under it. Seats are drawn by lot.
+- The deck has three cards of each dish, and an eaten card is shuffled back in after its
+  replacement is drawn. Seats are drawn by lot.
 - One party gathers at a time, and anyone in it may say `start`.
 - A name is 1 to 16 of a-z and 0-9, and unique at its table. Names and commands ignore case.
 - The house sees only its own seat's cards, and takes a second over each move.

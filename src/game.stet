@@ -18,6 +18,7 @@ pub type Game {
   turns_taken: Size = 0,
   cards: [Cards; seat_count],  // Other modules can only see these through `view`.
   deck: List<Dish>,            // The first is on top.
+  rng: Rng,                    // decides where an eaten card goes in the deck
 }
   // The turn never rests with a diner who is in a queue.
   claim if diner_at(@turns_taken) is some(seat) { not @board.cutlery.is_waiting(seat) }
@@ -39,7 +40,7 @@ pub fn Game.new(edit rng: Rng) -> Game {
   var cards: [Cards; seat_count] = [[deck[0]; 2]; seat_count]
   for edit hand in cards { hand = [deck.remove(0), deck.remove(0)] }
 
-  Game { board: Board(), cards, deck }
+  Game { board: Board(), cards, deck, rng: random.new(rng.next()) }
 }
 
 // Whose turn it is, or none once the game is over.
@@ -54,7 +55,7 @@ pub fn Game.view(self, seat: Seat) -> View {
   View { seat, cards: @cards[seat], board: @board, round, to_move: @to_move() }
 }
 
-// The two games differ at most in their cards.
+// The two games differ at most in their cards, and in how the deck will be shuffled.
 pub spec fn same_in_public(one: Game, other: Game) -> Bool {
   one.board == other.board and one.turns_taken == other.turns_taken
 }
@@ -121,13 +122,15 @@ pub fn Game.play(edit self, seat: Seat, move: Move) -> Report fails Refusal {
     @board.tokens.sum() == (old @board).tokens.sum() + reward(result.outcome)
   }
 
-  // A meal uses up the diner's card for that dish. No other card moves.
+  // A meal uses up the diner's card for that dish. Nobody else's hand changes.
   claim if succeeds and move is :eat(dish) {
     is_card_replaced(old self, self, seat, dish)
   } else {
     @cards == old @cards and @deck == old @deck
   }
 
+  // So a diner who doesn't hold every copy holds fewer.
+  prove every utensil: Utensil { @board.cutlery.supply(utensil).held[seat] <= utensil.copies }
   if @view(seat).refusal(move) is some(refusal) { fail refusal }
   outcome = match move {
     :request(utensil) => @board.request(seat, utensil)
@@ -161,16 +164,18 @@ spec fn are_waits_from(first: Int, waits: [Wait], cutlery: Cutlery) -> Bool {
 spec fn is_card_replaced(before: Game, after: Game, seat: Seat, dish: Dish) -> Bool {
   pile = before.deck + [dish]
   had = before.cards[seat]
-  after.deck == pile[1..]
+  is_permutation(after.deck, pile[1..])
     and after.cards[seat] == (if had[0] == dish { [pile[0], had[1]] } else { [had[0], pile[0]] })
     and every other in 0..seat_count { other == seat or after.cards[other] == before.cards[other] }
 }
 
-// The eaten card goes under the deck, which therefore never runs out.
+// The eaten card is shuffled back into the deck, which therefore never runs out. If it went
+// underneath, anyone who had watched the meals would know who drew it.
 fn Game.replace_card(edit self, seat: Seat, dish: Dish) {
   at = @cards[seat].find(dish) else panic("a diner ate without the card")
   @deck.push(dish)
   @cards[seat][at] = @deck.remove(0)
+  if not @deck.is_empty() { @deck.swap(@rng.below(@deck.size), @deck.size - 1) }
 }
 
 // Moves on to the next diner who isn't in a queue. Those on the way pay for waiting.

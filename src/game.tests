@@ -1,6 +1,13 @@
+import ./house
+
 // Everyone holds spaghetti and lobster, and the next card is crab.
 fn rigged() -> Game {
-  Game { board: Board(), cards: [[:spaghetti, :lobster]; seat_count], deck: [:crab, :trifle] }
+  Game {
+    board: Board(),
+    cards: [[:spaghetti, :lobster]; seat_count],
+    deck: [:crab, :trifle],
+    rng: random.new(1),
+  }
 }
 
 fn Game.request_each(edit self, utensils: [Utensil]) {
@@ -55,14 +62,14 @@ test "nobody may queue behind themselves alone" {
   expect game.play(0, :request(:nutcracker)) fails :holds_every_copy(:nutcracker)
 }
 
-test "an eaten card is replaced from the top of the deck, and goes under it" {
+test "an eaten card is replaced from the top of the deck, and goes back into it" {
   var game = rigged()
   game.request_each([:fork, :fork, :spoon, :spoon, :spoon])
   game.request_each([:nutcracker, :fork, :fork, :nutcracker])
   _ = game.play(0, :eat(:lobster))
   expect game.view(0).cards == [:spaghetti, :crab]
   expect game.view(1).cards == [:spaghetti, :lobster]
-  expect game.deck == [:trifle, :lobster]
+  expect game.deck == [:trifle, :lobster] or game.deck == [:lobster, :trifle]
 }
 
 test "diners in a queue spend their turns paying" {
@@ -87,4 +94,30 @@ test "one token decides the game" {
   _ = game.board.eat(1, :crab)
   expect game.board.tokens == [20, 29, 20, 28, 20]
   expect game.leaders() == [1]
+}
+
+test "watching what has been eaten doesn't tell you what a diner draws" {
+  // For each distance, how often a draw was the dish that had been eaten that many meals before.
+  var guesses = Map<Int, Int>(), hits = Map<Int, Int>()
+  for seed in 0..100 {
+    var rng = random.new(seed), eaten = List<Dish>()
+    var game = Game.new(edit rng)
+    while game.to_move() is some(seat) {
+      next_card = game.deck[0]
+      :ate(dish, _) = game.play(seat, house.choose(game.view(seat))).outcome else continue
+      for at, earlier in eaten {
+        guesses.increment(eaten.size - at)
+        if earlier == next_card { hits.increment(eaten.size - at) }
+      }
+
+      eaten.push(dish)
+    }
+  }
+
+  // A blind guess is right one time in eight.
+  for distance in 1..=16 {
+    tries = guesses.get(distance) else 0
+    expect tries >= 100
+    expect (hits.get(distance) else 0) * 4 < tries
+  }
 }
