@@ -30,7 +30,8 @@
   replacement is drawn. Seats are drawn by lot.
 - One party gathers at a time, and anyone in it may say `start`.
 - A name is 1 to 16 of a-z and 0-9, and unique at its table. Names and commands ignore case.
-- The house sees only its own seat's cards, and takes a second over each move.
+- The house sees only the cards of the seat that it's moving for, and takes a second over each move.
+  Its choice may hint at them, as a person's would, even when it moves for a player who is late.
 - A player who leaves or is disconnected can't get their seat back. A dinner ends when its last
   person leaves, and a shutdown ends them all.
 - A mistyped or refused command costs no turn, and doesn't close the connection or stop the clock.

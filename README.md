@@ -33,27 +33,47 @@ your request leaves a group that no order of meals could free, you pay for the j
 
 ## What's proved
 - Every utensil is on the table or in exactly one hand. A request joins the back of its queue, a
-  released utensil goes to the front, and nobody waits for one that's on the table
-  (src/supply.stet, src/cutlery.stet).
+  released utensil goes to the front, the rest keep their order, and nobody waits for one that's on
+  the table (src/supply.stet, src/cutlery.stet).
 - A diner who is named in a jam would stay in a queue, whatever the diners outside the queues
   requested or ate. Anyone who isn't named can be freed by some order of meals. Both suppose that
   any diner outside a queue could finish a meal, whatever their cards (src/jam_verdict.stet).
 - No jam is left standing. A request is fined exactly when it makes one, and the fine falls only on
-  the diner who made it, who is one of those named (src/board.stet).
-- A wait gives each other holder one token, all from the waiting diner, and a meal earns just its
-  worth (src/board.stet). That each turn in a queue is charged once, to the right diner, is only
-  tested.
+  the diner who made it, who is one of those named. They leave the queue, and what they held is
+  passed on just as after a meal (src/board.stet).
 - A seat's move is accepted exactly when it has the turn, and either has the dish's card and
-  utensils, or asks for a utensil of which it doesn't hold every copy. A refused move changes
-  nothing (src/game.stet). Matching connections to seats, and passing an accepted move on to the
-  rules above, are only tested.
-- A seat's view of the game doesn't depend on the deck or on anyone else's cards (src/game.stet).
-  That no message gives a card away is only tested.
+  utensils, or asks for a utensil of which it doesn't hold every copy (src/game.stet). A guest can
+  only move for their own seat, and a refused move changes nothing, not even the clock
+  (src/dinner.stet). Matching a connection to its guest and its dinner, and passing on the move
+  that was typed, are only tested.
+- An accepted move does to the cutlery just what its report says, and the report lists every
+  handover. A meal replaces the card that was eaten, and changes no other hand (src/game.stet).
+  Putting a report into words, and delivering it, are only tested.
+- The turn passes over just the diners in queues. For each such turn, that diner pays one token to
+  each other holder of what they want. Tokens change in no other way, but for a meal's worth and a
+  jam's fine (src/game.stet).
+- The leaders are exactly the diners whom nobody has more tokens than (src/game.stet). Announcing
+  them as the winners is only tested.
+- What a dinner tells a guest doesn't depend on the deck or on anyone else's cards, apart from the
+  moves that are made and the card that the guest draws. That covers the whole text of the opening,
+  `look`, a move and a departure, and the reason for a refusal (src/secrecy.stet). The house does
+  choose a move by the cards of the seat that it plays. That the hall gives nothing away as it
+  words a refusal and delivers messages, and that past meals don't foretell a draw, are only tested.
+- The house never moves before the turn's deadline, and a move that it chooses on its turn is never
+  refused (src/dinner.stet, src/house.stet). That it always finds one, and setting the deadline,
+  are only tested.
+
+A proof is about calls that return. If a bug made one panic, that would end one connection, or call
+off one dinner if it was in the house's move.
 
 ## What's only tested
-Also only tested are the deal, the winners, the house's moves, all wording, commands, seating, the
-turn clock and disconnections. Whole games are compared with a plain model that tries every order of
-meals (src/model.tests), and 300 players dine at once on the built server (test/run.stet).
-
-That the house's move is allowed is checked each time it moves. If it weren't, that one dinner would
-be called off.
+Also only tested are the menu's numbers, the deal, the lots for seats, how well the house plays, all
+wording, commands, seating, time and size limits, disconnections and calling off a dinner.
+- Whole games are compared with a plain model that tries every order of meals (src/model.tests).
+- Players keep score from just the lines that they read, which has to match every table, jam and
+  winner that they're shown (src/scorecard.tests).
+- Each step of whole dinners is repeated with the hidden cards dealt again, and a guest has to read
+  exactly the same (src/talk.tests).
+- Deals and seats are counted for fairness over a thousand or more seeds, and no two dinners may
+  share a deal (src/game.tests, src/dinner.tests, src/hall.tests).
+- 300 players dine at once on the built server (test/run.stet).
