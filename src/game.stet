@@ -172,6 +172,8 @@ spec fn is_card_replaced(before: Game, after: Game, seat: Seat, dish: Dish) -> B
 // The eaten card is shuffled back into the deck, which therefore never runs out. If it went
 // underneath, anyone who had watched the meals would know who drew it.
 fn Game.replace_card(edit self, seat: Seat, dish: Dish) {
+  claim is_card_replaced(old self, self, seat, dish)
+
   at = @cards[seat].find(dish) else panic("a diner ate without the card")
   @deck.push(dish)
   @cards[seat][at] = @deck.remove(0)
