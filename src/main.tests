@@ -188,6 +188,37 @@ test "a player who never moves still hears the results" with scenarios {
   })
 }
 
+// Says nothing until dinner is over or the server hangs up, and returns all that was read.
+fn sit_out_dinner(connection: Str) -> Text {
+  var text = ""
+  while not text.contains("to dine again") and not text.contains("Goodbye.") {
+    wait(10s)
+    text.add(receive(connection))
+  }
+
+  text
+}
+
+test "a player who was quiet at the end of dinner can take up the invitation to dine again"
+    with scenarios {
+  with_server(() => {
+    _ = send("ann", "join ann\nstart\n")
+    expect sit_out_dinner("ann").ends_with("Say 'join NAME' to dine again, or 'quit'.\n")
+    expect send("ann", "join ann\n").starts_with("Seated: Ann.")
+  })
+}
+
+test "a player who has waited long for a party gets to play" with scenarios {
+  with_server(() => {
+    _ = send("ann", "join ann\n")
+    wait(2h - 5s)
+    _ = send("bob", "join bob\nstart\n")
+    wait(30s)
+    expect not receive("ann").contains("Goodbye.")
+    expect send("ann", "look\n").contains("Round 1 of 20")
+  })
+}
+
 test "a line may have 256 bytes, and no more" with scenarios {
   with_server(() => {
     _ = receive("ann")
