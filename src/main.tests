@@ -250,6 +250,41 @@ test "a visitor may be silent for ten minutes, and a seated player for two hours
   })
 }
 
+test "earlier silence costs no seat at dinner, and leaves just ten minutes after it"
+    with scenarios {
+  with_server(() => {
+    _ = send("Ann", "join ann\n")
+    wait(each(0s, 2h - 5s))
+
+    // Nobody makes a move, so a party of five has the slowest dinner that there can be.
+    for name in five[1..each(2, 5)] { _ = send(name, "join {name}\n") }
+    _ = send("Bob", "start\n")
+    if each(false, true) {
+      wait(5m)
+      expect send("Ann", "look\n").contains("Your card:")
+    }
+
+    expect not sit_out_dinner("Ann").contains("Goodbye.")
+    wait(10m - 15s)
+    expect receive("Ann") == ""
+    wait(15s)
+    expect receive("Ann") == "You have been silent for too long. Goodbye.\n"
+  })
+}
+
+test "after dinner, each line gives a visitor just ten more minutes" with scenarios {
+  with_server(() => {
+    _ = send("ann", "join ann\nstart\n")
+    expect not sit_out_dinner("ann").contains("Goodbye.")
+    wait(5m)
+    _ = send("ann", each("menu\n", "mneu\n", "\n"))
+    wait(10m - 5s)
+    expect receive("ann") == ""
+    wait(5s)
+    expect receive("ann") == "You have been silent for too long. Goodbye.\n"
+  })
+}
+
 test "a mistyped command costs no turn, and doesn't stop the clock" with scenarios {
   with_server(() => {
     first = seat_five(five)
