@@ -36,5 +36,5 @@
   person leaves, and a shutdown ends them all.
 - A mistyped or refused command costs no turn, and doesn't close the connection or stop the clock.
 - A connection is closed after a line of over 256 bytes, a minute's pause in the middle of a line,
-  or when it falls 64 KB behind. It's also closed 10 minutes after its last input, or 2 hours while
-  it has a seat.
+  or when it falls 64 KB behind. It's also closed after 10 minutes of silence, or 2 hours while it
+  has a seat. That time starts again when a dinner begins or ends, so no dinner outlasts it.

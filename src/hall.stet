@@ -19,7 +19,12 @@ pub data Outbox { text: Text = "", is_last: Bool = false }
 
 type Place = foyer | gathering | dining(DinnerId)
 
-data Guest { place: Place = :foyer, outbox: Outbox = Outbox {} }
+data Guest { place: Place = :foyer, moved_at: MonotonicTime, outbox: Outbox = Outbox {} }
+
+fn Guest.move_to(edit self, place: Place) {
+  @place = place
+  @moved_at = Clock.monotonic()
+}
 
 pub type Hall {
   guests: Table<GuestId, Guest> = Table(),
@@ -37,7 +42,7 @@ pub fn new() -> SharedState<Hall> { shared_state.new(Hall {}, Hall.visit_tables)
 
 pub fn Hall.arrive(edit self) -> GuestId {
   @last_id += 1
-  @guests.put(GuestId(@last_id), Guest {})
+  @guests.put(GuestId(@last_id), Guest { moved_at: Clock.monotonic() })
   GuestId(@last_id)
 }
 
@@ -61,13 +66,16 @@ pub fn Hall.show_out(edit self, edit tx: Tx, guest: GuestId) {
 
 pub fn Hall.is_seated(self, guest: GuestId) -> Bool { @guests.at(guest).place is not :foyer }
 
+// When the guest came to where they are now: the foyer, the party or a dinner.
+pub fn Hall.moved_at(self, guest: GuestId) -> MonotonicTime { @guests.at(guest).moved_at }
+
 pub fn Hall.join(edit self, edit tx: Tx, guest: GuestId, name: Str) {
   if @guests.at(guest).place is not :foyer { return @tell_place(edit tx, guest) }
   if @party.any(diner => diner.name == name) {
     return @tell(edit tx, guest, "Sorry, someone at this table has that name.")
   }
 
-  @guests.at_to_edit(guest).place = :gathering
+  @guests.at_to_edit(guest).move_to(:gathering)
   @party.push(Diner { name, guest })
   if @party.size == seat_count { @start(edit tx, guest) } else { @announce_party(edit tx) }
 }
@@ -79,7 +87,7 @@ pub fn Hall.start(edit self, edit tx: Tx, guest: GuestId) {
   dinner = Dinner.new(replace(edit @party, []), edit rng, Clock.monotonic())
   @last_id += 1
   id = DinnerId(@last_id)
-  for seated in dinner.guests() { @guests.at_to_edit(seated).place = :dining(id) }
+  for seated in dinner.guests() { @guests.at_to_edit(seated).move_to(:dining(id)) }
   @deliver(edit tx, dinner.opening())
   @dinners.put(id, dinner)
 }
@@ -130,7 +138,7 @@ fn Hall.change_dinner<E>(
 
 fn Hall.clear_away(edit self, edit tx: Tx, id: DinnerId) {
   for guest in @dinners.at(id).guests() {
-    @guests.at_to_edit(guest).place = :foyer
+    @guests.at_to_edit(guest).move_to(:foyer)
     @tell(edit tx, guest, "Say 'join NAME' to dine again, or 'quit'.")
   }
 

@@ -33,23 +33,31 @@ pub fn handle_connection(edit connection: listener.Connection) {
   guest = shared_state.change(Shared, (hall, _) => hall.arrive())
   _visit = Visit { guest }
   connection.send("{wording.welcome}\n")
+  var heard_at = Clock.monotonic()
   loop {
     outbox = shared_state.change(Shared, (hall, _) => hall.take_outbox(guest))
     connection.send(outbox.text)
     if outbox.is_last { return }
 
-    is_seated = shared_state.read(Shared, hall => hall.is_seated(guest))
-    connection.idle_timeout = if is_seated { seated_idle_timeout } else { options.idle_timeout }
+    connection.idle_timeout = shared_state.read(Shared, hall => idle_timeout(hall, guest, heard_at))
     connection.mark_idle()
     line = connection.read_line_or(
       max_line_size,
       output_for(guest),
       () => shared_state.read(Shared, hall => hall.has_output(guest)),
     ) else continue
+    heard_at = Clock.monotonic()
     if line.trim().is_empty() { continue }
 
     shared_state.change(Shared, (hall, tx) => answer(edit hall, edit tx, guest, line))
   }
+}
+
+// The listener counts this from the guest's last input. But a guest may have had nothing to say
+// where they were before, so their time starts again when a dinner begins or ends.
+fn idle_timeout(hall: Hall, guest: GuestId, heard_at: MonotonicTime) -> Duration {
+  allowed = if hall.is_seated(guest) { seated_idle_timeout } else { options.idle_timeout }
+  allowed + max(hall.moved_at(guest) - heard_at, 0s)
 }
 
 fn answer(edit hall: Hall, edit tx: Tx, guest: GuestId, line: [u8]) {
