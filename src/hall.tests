@@ -43,6 +43,22 @@ test "a guest who never reads is cut off" {
   expect outbox.text[max_outbox_size..] == "You have fallen too far behind. Goodbye.\n"
 }
 
+test "a message of any size wakes its guest" with Shared = new() {
+  size = each(each(0..100), max_outbox_size, max_outbox_size + 1)
+  guest = shared_state.change(Shared, (hall, _) => hall.arrive())
+  start = Clock.monotonic()
+  _ = tasks.all(
+    () => output_for(guest)
+      .wait_until(1m, () => shared_state.read(Shared, hall => hall.has_output(guest))),
+    () => {
+      _ = tasks.sleep(1s)
+      shared_state.change(Shared, (hall, tx) => hall.tell(edit tx, guest, "a".repeat(size)))
+    },
+  )
+
+  expect Clock.monotonic() - start < 2s
+}
+
 test "a dinner that's called off sends its guests back to the foyer" {
   var hall = Hall {}, tx = Tx.for_test()
   guest = hall.arrive()

@@ -101,6 +101,21 @@ test "a move is told to its own table, and no other" with scenarios {
   })
 }
 
+test "even the shortest message reaches the other players at once" with scenarios {
+  with_server(() => {
+    names = ["A", "B", "C", "D", "E"]
+    first = seat_five(names)
+    rows = send(first, "look\n").lines().filter(line => line.contains(" holds "))
+    (second, last) = (rows[1].trim()[..1], rows[4].trim()[..1])
+
+    // The house has the next turn, so nothing follows the report.
+    close(second)
+    expect receive(last).starts_with("{second} has left")
+    _ = send(first, "fork\n")
+    expect receive(last) == "{first} takes a fork.\n"
+  })
+}
+
 test "of seven who join at once, five dine and two wait" with scenarios {
   with_server(() => {
     _ = simulate(only: [], () => tasks.map_index(7, i => send("p{i}", "join p{i}\n")))
