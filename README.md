@@ -59,9 +59,10 @@ your request leaves a group that no order of meals could free, you pay for the j
   `look`, a move and a departure, and the reason for a refusal (src/secrecy.stet). The house does
   choose a move by the cards of the seat that it plays. That the hall gives nothing away as it
   words a refusal and delivers messages, and that past meals don't foretell a draw, are only tested.
-- The house never moves before the turn's deadline, and a move that it chooses on its turn is never
-  refused (src/dinner.stet, src/house.stet). That it always finds one, and setting the deadline,
-  are only tested.
+- When a dinner's clock is checked, the house makes one move if the turn's deadline has come, and
+  none before. Guests are told of that move and nothing else, and a move that the house chooses on
+  its turn is never refused (src/dinner.stet, src/house.stet). That it always finds one, setting
+  the deadline, and checking the clock in time are only tested.
 
 A proof is about calls that return. If a bug made one panic, that would end one connection, or call
 off one dinner if it was in the house's move.

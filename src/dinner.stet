@@ -68,6 +68,14 @@ pub fn Dinner.is_overdue(self, now: MonotonicTime) -> Bool { now >= @deadline }
 pub fn Dinner.play_if_overdue(edit self, now: MonotonicTime) -> List<Message> {
   claim if now < old @deadline { result.is_empty() and identical(self, old self) }
 
+  // An overdue turn is played, once, and guests are told of that move and of nothing else.
+  claim Dinner.play_for_house.calls.size <= 1
+  claim if now >= old @deadline and (old @game).to_move() is not none {
+    last Dinner.play_for_house returned told and identical(told, result)
+  } else {
+    result.is_empty()
+  }
+
   if not @is_overdue(now) { return [] }
   seat = @game.to_move() else return []
   @play_for_house(seat, house.choose(@game.view(seat)), now)
