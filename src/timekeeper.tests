@@ -2,14 +2,16 @@ import sim
 import ./dinner { GuestId }
 import ./hall { break_dinner, lose_guest }
 
-fn dine_alone(name: Str) -> GuestId {
+fn dine_together(names: [Str]) -> List<GuestId> {
   shared_state.change(Shared, (state, tx) => {
-    guest = state.arrive()
-    state.join(edit tx, guest, name)
-    state.start(edit tx, guest)
-    guest
+    guests = names.map(_ => state.arrive())
+    for at, guest in guests { state.join(edit tx, guest, names[at]) }
+    state.start(edit tx, guests[0])
+    guests
   })
 }
+
+fn dine_alone(name: Str) -> GuestId { dine_together([name])[0] }
 
 fn told(guest: GuestId) -> Text {
   shared_state.change(Shared, (state, _) => state.take_outbox(guest)).text
@@ -37,4 +39,13 @@ test "a panic while calling off a dinner doesn't stop the others" with Shared = 
   _ = tasks.within(250ms, run)
 
   expect told(bob).contains(" takes a ")
+}
+
+test "a dinner that has lost a guest is called off for the others" with Shared = hall.new() {
+  sim.allow_panics(1)
+  guests = dine_together(["Ann", "Bob"])
+  shared_state.change(Shared, (state, _) => lose_guest(edit state, guests[0]))
+  _ = tasks.within(2m, run)
+
+  expect told(guests[1]).contains("a fault in the server has ended this dinner")
 }
