@@ -72,6 +72,32 @@ test "a dinner that's called off sends its guests back to the foyer" {
   expect hall.dinners.is_empty() and not hall.is_seated(guest)
 }
 
+test "however a dinner is broken, calling it off frees all of its guests, and nobody else" {
+  var hall = Hall {}, tx = Tx.for_test()
+  guests = List.filled_by(8, _ => hall.arrive())
+  for at, guest in guests {
+    hall.join(edit tx, guest, "P{at}")
+    if at is 2 | 5 { hall.start(edit tx, guest) }
+  }
+
+  :dining(id) = hall.guests.at(guests[0]).place else panic("the guest isn't dining")
+  if each(false, true) {
+    // The dinner forgets a guest who is still there.
+    _ = hall.dinners.at_to_edit(id).leave(guests[1], Clock.monotonic())
+  }
+
+  if each(false, true) { break_dinner(edit hall, guests[0]) }
+  if each(false, true) { lose_guest(edit hall, guests[each(0..3)]) }
+
+  hall.call_off(edit tx, id)
+  expect hall.dinners.size() == 1 and not hall.dinners.has(id)
+  for at, guest in guests {
+    if not hall.guests.has(guest) { continue }
+    expect hall.is_seated(guest) == (at >= 3)
+    expect hall.take_outbox(guest).text.contains("a fault in the server") == (at < 3)
+  }
+}
+
 // What Ann first sees of a dinner with the house.
 fn Hall.dine_alone(edit self) -> Text {
   var tx = Tx.for_test()
