@@ -115,13 +115,14 @@ pub fn Hall.play_if_overdue(edit self, edit tx: Tx, id: DinnerId) {
   @change_dinner(edit tx, id, dinner => dinner.play_if_overdue(Clock.monotonic()))
 }
 
+// A bug may have left the dinner in any state, so this doesn't ask it who its guests are.
 pub fn Hall.call_off(edit self, edit tx: Tx, id: DinnerId) {
-  if not @dinners.has(id) { return }
-  for guest in @dinners.at(id).guests() {
+  guests = @guests.keys_where((_, guest) => guest.place == :dining(id))
+  for guest in guests {
     @tell(edit tx, guest, "Sorry, a fault in the server has ended this dinner.")
   }
 
-  @clear_away(edit tx, id)
+  @clear_away(edit tx, id, guests)
 }
 
 // Delivers what the change has to say, and clears the dinner away if that was its end.
@@ -133,11 +134,11 @@ fn Hall.change_dinner<E>(
 ) {
   messages = change(edit @dinners.at_to_edit(id))
   @deliver(edit tx, messages)
-  if @dinners.at(id).has_ended() { @clear_away(edit tx, id) }
+  if @dinners.at(id).has_ended() { @clear_away(edit tx, id, @dinners.at(id).guests()) }
 }
 
-fn Hall.clear_away(edit self, edit tx: Tx, id: DinnerId) {
-  for guest in @dinners.at(id).guests() {
+fn Hall.clear_away(edit self, edit tx: Tx, id: DinnerId, guests: [GuestId]) {
+  for guest in guests {
     @guests.at_to_edit(guest).move_to(:foyer)
     @tell(edit tx, guest, "Say 'join NAME' to dine again, or 'quit'.")
   }

@@ -1,4 +1,5 @@
 import sim
+import system
 import ./dinner { GuestId }
 import ./hall { break_dinner, lose_guest }
 
@@ -31,7 +32,21 @@ test "a panic in the house's move calls off that dinner, and no other" with Shar
   expect told(bob).contains("Dinner is over.")
 }
 
-test "a panic while calling off a dinner doesn't stop the others" with Shared = hall.new() {
+type BrokenLog {}
+
+// The timekeeper logs this just before it calls a dinner off.
+BrokenLog is Log {
+  fn line(self, line: LogLine) {
+    if "{line}".starts_with("calling off") { panic("a planted fault") }
+  }
+
+  fn record(self, _record: system.LogRecord) {}
+
+  fn is_enabled(self, _level: system.LogLevel) -> Bool { true }
+}
+
+test "a panic while calling off a dinner doesn't stop the others"
+    with Shared = hall.new(), Log = BrokenLog {} {
   sim.allow_panics(4)  // one in the move and one in calling off, at each of two ticks
   (ann, bob) = (dine_alone("Ann"), dine_alone("Bob"))
   shared_state.change(Shared, (state, _) => lose_guest(edit state, ann))
