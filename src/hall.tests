@@ -68,7 +68,8 @@ test "a dinner that's called off sends its guests back to the foyer" {
 
   hall.call_off(edit tx, id)
   hall.play_if_overdue(edit tx, id)
-  expect hall.take_outbox(guest).text.contains("a fault in the server")
+  hall.call_off(edit tx, id)
+  expect hall.take_outbox(guest).text.count("a fault in the server") == 1
   expect hall.dinners.is_empty() and not hall.is_seated(guest)
 }
 
