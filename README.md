@@ -31,6 +31,9 @@ your request leaves a group that no order of meals could free, you pay for the j
     Ann is fined 5, leaves the queue and puts everything down.
     Kant is next in the queue, and gets a fork.
 
+Secret cards don't count toward a jam: the server supposes that any diner outside a queue can finish
+a meal. A fine has to be one that you could see coming, and a verdict mustn't give a card away.
+
 ## What's proved
 - Every utensil is on the table or in exactly one hand. A request joins the back of its queue, a
   released utensil goes to the front, the rest keep their order, and nobody waits for one that's on
