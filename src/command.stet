@@ -1,10 +1,11 @@
 // The lines that a player can send.
 import ./game { Move }
 import ./menu { Dish, Utensil }
+import ./venue { Venue }
 
 const max_name_size = 16
 
-pub type Command = join(name: Text) | start | play(Move) | look | menu | help | quit
+pub type Command = join(name: Text, venue: Venue) | start | play(Move) | look | menu | help | quit
 
 // Why a line isn't a command. The advice never quotes the line.
 pub data Mistake { advice: Text }
@@ -12,9 +13,12 @@ pub data Mistake { advice: Text }
 pub fn parse(line: [u8]) -> Command fails Mistake {
   text = line.utf8_lossy().lower_ascii()
   match text.words().list() {
-    ["join", name] if is_name(name) => :join("{name[..1].upper_ascii()}{name[1..]}")
+    ["join", name] if is_name(name) => :join(capitalized(name), :open)
+    ["join", name, table_name] if is_name(name) and is_name(table_name) => {
+      :join(capitalized(name), :named(table_name))
+    }
     ["join", ..] => fail Mistake {
-      advice: "say 'join NAME', with up to {max_name_size} of a-z and 0-9",
+      advice: "say 'join NAME' or 'join NAME TABLE', each with up to {max_name_size} of a-z and 0-9",
     }
     ["request", word] if Utensil.from_name(word) is some(utensil) => :play(:request(utensil))
     ["request", ..] => fail Mistake {
@@ -37,19 +41,24 @@ fn is_name(word: Str) -> Bool {
   1 <= word.size <= max_name_size and word.bytes.all(byte => byte is 'a'..='z' | '0'..='9')
 }
 
+fn capitalized(name: Str) -> Text { "{name[..1].upper_ascii()}{name[1..]}" }
+
 expect parse("  MENU ") == :menu
-expect parse("join aNN2") == :join("Ann2")
+expect parse("join aNN2") == :join("Ann2", :open)
+expect parse("join ann\tOak2 ") == :join("Ann", :named("oak2"))
 expect parse("request\tspoon") == :play(:request(:spoon))
 expect parse("spoon") == :play(:request(:spoon))
 expect parse("eat crab") == :play(:eat(:crab))
 expect parse([0xff]) fails _
-expect parse("join {"a".repeat(16)}") is :join(_)
+expect parse("join {"a".repeat(16)}") is :join(_, _)
 expect parse("join {"a".repeat(17)}") fails _
 
 expect parse(
-  each("join", "join a b", "join a\u{1b}c", "join é", "request knife", "eat", "menu please")
+  each("join", "join a b c", "join a\u{1b}c", "join é", "request knife", "eat", "menu please")
 ) fails _
 
+expect parse(each("join a! oak", "join ann o\u{1b}k", "join ann é")) fails _
+
 test "no line makes the parser panic" (rest: List<u8>) {
-  _ = parse(concat([each("", "join ", "eat ").bytes, rest])) catch _ { return }
+  _ = parse(concat([each("", "join ", "join ann ", "eat ").bytes, rest])) catch _ { return }
 }

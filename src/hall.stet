@@ -1,10 +1,11 @@
-// The state that all connections share: the guests, the party that's gathering, and the dinners.
+// The state that all connections share: the guests, the gathering parties, and the dinners.
 import random
 import shared_state { SharedState, Table, Tx, Visitor }
 import tasks
 import ./dinner { Diner, Dinner, GuestId, Message }
 import ./game { Move }
 import ./seat { seat_count }
+import ./venue { Venue }
 import ./wording
 
 pub const max_outbox_size = 64 << 10  // A guest who falls further behind is disconnected.
@@ -19,7 +20,12 @@ pub data Outbox { text: Text = "", is_last: Bool = false }
 
 type Place = foyer | gathering | dining(DinnerId)
 
-data Guest { place: Place = :foyer, moved_at: MonotonicTime, outbox: Outbox = Outbox {} }
+data Guest {
+  place: Place = :foyer,
+  venue: Venue = :open,  // where they last sat down
+  moved_at: MonotonicTime,
+  outbox: Outbox = Outbox {},
+}
 
 fn Guest.move_to(edit self, place: Place) {
   @place = place
@@ -29,13 +35,14 @@ fn Guest.move_to(edit self, place: Place) {
 pub type Hall {
   guests: Table<GuestId, Guest> = Table(),
   dinners: Table<DinnerId, Dinner> = Table(),
-  party: List<Diner> = [],  // who will sit at the next dinner
+  parties: Table<Venue, List<Diner>> = Table(),  // who is waiting for dinner at each table
   last_id: Int = 0,
 }
 
 fn Hall.visit_tables(edit self, edit visitor: Visitor) {
   @guests.visit(edit visitor)
   @dinners.visit(edit visitor)
+  @parties.visit(edit visitor)
 }
 
 pub fn new() -> SharedState<Hall> { shared_state.new(Hall {}, Hall.visit_tables) }
@@ -48,12 +55,14 @@ pub fn Hall.arrive(edit self) -> GuestId {
 
 pub fn Hall.leave(edit self, edit tx: Tx, guest: GuestId) {
   place = @guests.at(guest).place
+  venue = copy @guests.at(guest).venue
   @guests.remove(guest)
   match place {
     :foyer => {}
     :gathering => {
-      @party.retain(diner => diner.guest != guest)
-      @announce_party(edit tx)
+      @parties.at_to_edit(venue).retain(diner => diner.guest != guest)
+      @announce_party(edit tx, venue)
+      if @parties.at(venue).is_empty() { @parties.remove(venue) }
     }
     :dining(id) => @change_dinner(edit tx, id, dinner => dinner.leave(guest, Clock.monotonic()))
   }
@@ -66,25 +75,29 @@ pub fn Hall.show_out(edit self, edit tx: Tx, guest: GuestId) {
 
 pub fn Hall.is_seated(self, guest: GuestId) -> Bool { @guests.at(guest).place is not :foyer }
 
-// When the guest came to where they are now: the foyer, the party or a dinner.
+// When the guest came to where they are now: the foyer, a party or a dinner.
 pub fn Hall.moved_at(self, guest: GuestId) -> MonotonicTime { @guests.at(guest).moved_at }
 
-pub fn Hall.join(edit self, edit tx: Tx, guest: GuestId, name: Str) {
+pub fn Hall.join(edit self, edit tx: Tx, guest: GuestId, name: Str, venue: Venue) {
   if @guests.at(guest).place is not :foyer { return @tell_place(edit tx, guest) }
-  if @party.any(diner => diner.name == name) {
+  if @parties.get(venue) is some(party) and party.any(diner => diner.name == name) {
     return @tell(edit tx, guest, "Sorry, someone at this table has that name.")
   }
 
   @guests.at_to_edit(guest).move_to(:gathering)
-  @party.push(Diner { name, guest })
-  if @party.size == seat_count { @start(edit tx, guest) } else { @announce_party(edit tx) }
+  @guests.at_to_edit(guest).venue = venue
+  @parties.get_or_insert(venue, []).push(Diner { name, guest })
+  is_full = @parties.at(venue).size == seat_count
+  if is_full { @start(edit tx, guest) } else { @announce_party(edit tx, venue) }
 }
 
 pub fn Hall.start(edit self, edit tx: Tx, guest: GuestId) {
   if @guests.at(guest).place is not :gathering { return @tell_place(edit tx, guest) }
 
+  venue = @guests.at(guest).venue
   var rng = random.new(Random.bytes(8).load_le64(0))
-  dinner = Dinner.new(replace(edit @party, []), edit rng, Clock.monotonic())
+  dinner = Dinner.new(@parties.at(venue), edit rng, Clock.monotonic())
+  @parties.remove(venue)
   @last_id += 1
   id = DinnerId(@last_id)
   for seated in dinner.guests() { @guests.at_to_edit(seated).move_to(:dining(id)) }
@@ -146,9 +159,10 @@ fn Hall.clear_away(edit self, edit tx: Tx, id: DinnerId, guests: [GuestId]) {
   @dinners.remove(id)
 }
 
-fn Hall.announce_party(edit self, edit tx: Tx) {
-  text = wording.party(@party.map(diner => diner.name))
-  for guest in @party.filter_map(diner => diner.guest) { @tell(edit tx, guest, text) }
+fn Hall.announce_party(edit self, edit tx: Tx, venue: Venue) {
+  party = @parties.at(venue)
+  text = wording.party(venue, party.map(diner => diner.name))
+  for guest in party.filter_map(diner => diner.guest) { @tell(edit tx, guest, text) }
 }
 
 // Answers a command that makes no sense where the guest is.

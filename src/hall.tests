@@ -25,12 +25,13 @@ pub fn lose_guest(edit hall: Hall, guest: GuestId) { hall.guests.remove(guest) }
 
 test "nothing is kept once everyone has left" {
   var hall = Hall {}, tx = Tx.for_test()
+  venue: Venue = each(:open, :named("oak"))
   guests = List.filled_by(7, _ => hall.arrive())
-  for at, guest in guests { hall.join(edit tx, guest, "P{at}") }
-  expect (hall.dinners.size(), hall.party.size) == (1, 2)
+  for at, guest in guests { hall.join(edit tx, guest, "P{at}", venue) }
+  expect (hall.dinners.size(), hall.parties.at(venue).size) == (1, 2)
 
   for guest in guests { hall.leave(edit tx, guest) }
-  expect hall.dinners.is_empty() and hall.guests.is_empty() and hall.party.is_empty()
+  expect hall.dinners.is_empty() and hall.guests.is_empty() and hall.parties.is_empty()
 }
 
 test "a guest who never reads is cut off" {
@@ -62,7 +63,7 @@ test "a message of any size wakes its guest" with Shared = new() {
 test "a dinner that's called off sends its guests back to the foyer" {
   var hall = Hall {}, tx = Tx.for_test()
   guest = hall.arrive()
-  hall.join(edit tx, guest, "Ann")
+  hall.join(edit tx, guest, "Ann", :open)
   hall.start(edit tx, guest)
   id = hall.dinners.keys()[0]
 
@@ -77,7 +78,7 @@ test "however a dinner is broken, calling it off frees all of its guests, and no
   var hall = Hall {}, tx = Tx.for_test()
   guests = List.filled_by(8, _ => hall.arrive())
   for at, guest in guests {
-    hall.join(edit tx, guest, "P{at}")
+    hall.join(edit tx, guest, "P{at}", :open)
     if at is 2 | 5 { hall.start(edit tx, guest) }
   }
 
@@ -103,7 +104,7 @@ test "however a dinner is broken, calling it off frees all of its guests, and no
 fn Hall.dine_alone(edit self) -> Text {
   var tx = Tx.for_test()
   guest = @arrive()
-  @join(edit tx, guest, "Ann")
+  @join(edit tx, guest, "Ann", :open)
   @start(edit tx, guest)
   @take_outbox(guest).text
 }

@@ -67,7 +67,7 @@ fn answer(edit hall: Hall, edit tx: Tx, guest: GuestId, line: [u8]) {
   }
 
   match parsed {
-    :join(name) => hall.join(edit tx, guest, name)
+    :join(name, venue) => hall.join(edit tx, guest, name, venue)
     :start => hall.start(edit tx, guest)
     :play(move) => hall.play(edit tx, guest, move)
     :look => hall.look(edit tx, guest)

@@ -18,7 +18,7 @@ fn Hall.undergo(edit self, event: Event) {
 
 fn any_line(edit rng: Rng) -> Text {
   lines: List<Text> = match rng.below(8) {
-    0 => ["look", "look", "menu", "help", "start", "join zed", "mneu"]
+    0 => ["look", "look", "menu", "help", "start", "join zed", "join zed oak", "mneu"]
     1 | 2 => Utensil.all.map(utensil => "request {utensil.name}")
     else => Dish.all.map(dish => "eat {dish.name}")
   }

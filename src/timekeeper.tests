@@ -6,7 +6,7 @@ import ./hall { break_dinner, lose_guest }
 fn dine_together(names: [Str]) -> List<GuestId> {
   shared_state.change(Shared, (state, tx) => {
     guests = names.map(_ => state.arrive())
-    for at, guest in guests { state.join(edit tx, guest, names[at]) }
+    for at, guest in guests { state.join(edit tx, guest, names[at], :open) }
     state.start(edit tx, guests[0])
     guests
   })

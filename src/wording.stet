@@ -6,6 +6,7 @@ import ./game { Move, Refusal, Report, View, round_count }
 import ./jam { Group }
 import ./menu { Dish, Utensil }
 import ./seat { Seat, all_seats, seat_count }
+import ./venue { Venue }
 
 pub const welcome = "Welcome to Philosophers at Dinner. Say 'join NAME' to sit down, or 'help'."
 
@@ -32,8 +33,13 @@ pub fn help(turn_time: Duration) -> Text {
     """
 }
 
-pub fn party(names: [Text]) -> Text {
-  "Seated: {listed(names)}. Wait for {seat_count - names.size} more, or say 'start' to let the house fill in."
+pub fn party(venue: Venue, names: [Text]) -> Text {
+  heading: Text = match venue {
+    :open => "Seated"
+    :named(table_name) => "Seated at table {table_name}"
+  }
+
+  "{heading}: {listed(names)}. Wait for {seat_count - names.size} more, or say 'start' to let the house fill in."
 }
 
 pub fn whole_menu() -> Text {

@@ -1,0 +1,106 @@
+// Named tables, as players meet them on the real main.
+import server/scenarios { close }
+import ./house
+import ./main { receive, send, with_server }
+
+// Connects, and returns the answer to a first line.
+fn enter(connection: Str, line: Str) -> Text {
+  expect receive(connection).starts_with("Welcome")
+  send(connection, "{line}\n")
+}
+
+fn seated_at(table_name: Str, names: Str, missing: Int) -> Text {
+  "Seated at table {table_name}: {names}. Wait for {missing} more, or say 'start' to let the house fill in.\n"
+}
+
+// Expects the opening of a dinner for just these people, with the house in the other seats.
+fn expect_dinner(text: Str, people: [Text]) {
+  expect text.count("Dinner is served.") == 1
+  rows = text.lines().filter(line => line.contains(" holds "))
+  diners: List<Text> = rows.map(row => "{row.trim().cut(' ').0}")
+  expect diners.size == 5
+  expect diners.filter(name => not house.names.any(each => each == name)).sorted() == people
+}
+
+test "a stranger's start doesn't begin a named table's dinner" with scenarios {
+  with_server(() => {
+    expect enter("ann", "join ann oak")
+      == "Seated at table oak: Ann. Wait for 4 more, or say 'start' to let the house fill in.\n"
+    expect enter("zed", "join zed")
+      == "Seated: Zed. Wait for 4 more, or say 'start' to let the house fill in.\n"
+    expect_dinner(send("zed", "start\n"), ["Zed"])
+    expect receive("ann") == ""
+
+    expect enter("bob", "JOIN Bob OAK") == seated_at("oak", "Ann and Bob", 3)
+    expect receive("ann") == seated_at("oak", "Ann and Bob", 3)
+  })
+}
+
+test "two groups who arrive in turn each dine together" with scenarios {
+  with_server(() => {
+    for n in 1..=3 {
+      expect enter("a{n}", "join a{n} oak").starts_with("Seated at table oak: A1")
+      expect enter("b{n}", "join b{n} elm").starts_with("Seated at table elm: B1")
+    }
+
+    for n in 1..=3 {
+      expect not (receive("a{n}") + receive("b{n}")).contains("Dinner")
+    }
+
+    expect_dinner(send("b2", "start\n"), ["B1", "B2", "B3"])
+    for name in ["b1", "b3"] { expect_dinner(receive(name), ["B1", "B2", "B3"]) }
+    for n in 1..=3 { expect receive("a{n}") == "" }
+
+    at_oak: List<Text> = ["A1", "A2", "A3", "A4", "A5"]
+    expect enter("a4", "join a4 oak") == seated_at("oak", "A1, A2, A3 and A4", 1)
+    expect_dinner(enter("a5", "join a5 oak"), at_oak)
+    for n in 1..=4 { expect_dinner(receive("a{n}"), at_oak) }
+  })
+}
+
+test "a name is only taken in its own party, and a second join moves nobody" with scenarios {
+  with_server(() => {
+    _ = enter("first", "join ann oak")
+    expect enter("second", "join ann oak") == "Sorry, someone at this table has that name.\n"
+    expect send("second", "join ann elm\n") == seated_at("elm", "Ann", 4)
+    expect send("first", "join amy elm\n")
+      == "Sorry, you're seated, but dinner hasn't begun. Wait for others, or say 'start'.\n"
+
+    expect enter("bob", "join bob oak") == seated_at("oak", "Ann and Bob", 3)
+    expect receive("first") == seated_at("oak", "Ann and Bob", 3)
+    expect_dinner(send("first", "start\n"), ["Ann", "Bob"])
+    expect send("first", "join amy elm\n").contains("Sorry, your dinner has already begun.\n")
+    expect receive("second") == ""
+  })
+}
+
+test "a table's name is free once its last person leaves" with scenarios {
+  with_server(() => {
+    _ = enter("ann", "join ann oak")
+    _ = enter("bob", "join bob oak")
+    close("ann")
+    expect receive("bob") == seated_at("oak", "Bob", 4)
+    expect send("bob", "quit\n") == "Goodbye.\n"
+    expect enter("cy", "join cy oak") == seated_at("oak", "Cy", 4)
+  })
+}
+
+test "an ill-formed join seats nobody, and a table's name may have 16 letters" with scenarios {
+  with_server(() => {
+    refusal = "Sorry, say 'join NAME' or 'join NAME TABLE', each with up to 16 of a-z and 0-9.\n"
+    longest = "t".repeat(16)
+    line: Text = each("join ann oak elm", "join ann oak!", "join ann {longest}t", "join", "join a!")
+    expect enter("ann", line) == refusal
+    expect send("ann", "start\n") == "Sorry, you have no seat. Say 'join NAME' first.\n"
+    expect send("ann", "join ann {longest}\n") == seated_at(longest, "Ann", 4)
+    expect send("ann", "{line}\n") == refusal
+  })
+}
+
+test "a table called open isn't the open table" with scenarios {
+  with_server(() => {
+    _ = enter("zed", "join zed")
+    expect enter("ann", "join ann open") == seated_at("open", "Ann", 4)
+    expect receive("zed") == ""
+  })
+}
