@@ -153,7 +153,7 @@ fn Hall.change_dinner<E>(
 fn Hall.clear_away(edit self, edit tx: Tx, id: DinnerId, guests: [GuestId]) {
   for guest in guests {
     @guests.at_to_edit(guest).move_to(:foyer)
-    @tell(edit tx, guest, "Say 'join NAME' to dine again, or 'quit'.")
+    @tell(edit tx, guest, wording.invitation(@guests.at(guest).venue))
   }
 
   @dinners.remove(id)

@@ -74,6 +74,26 @@ test "a dinner that's called off sends its guests back to the foyer" {
   expect hall.dinners.is_empty() and not hall.is_seated(guest)
 }
 
+test "a dinner that's called off invites its guests back to the table that it was at" {
+  var hall = Hall {}, tx = Tx.for_test()
+  (ann, bob) = (hall.arrive(), hall.arrive())
+  invitations: List<(Venue, Text)> = [
+    (:named("oak"), "join NAME oak"),
+    (:open, "join NAME"),
+    (:named("elm"), "join NAME elm"),
+  ]
+  for (venue, words) in invitations {
+    hall.join(edit tx, ann, "Ann", venue)
+    hall.start(edit tx, ann)
+    hall.join(edit tx, bob, "Bob", :named("oak"))
+    _ = hall.take_outbox(bob)
+
+    hall.call_off(edit tx, hall.dinners.keys()[0])
+    expect hall.take_outbox(ann).text.ends_with("\nSay '{words}' to dine again, or 'quit'.\n")
+    expect hall.is_seated(bob) and not hall.has_output(bob)
+  }
+}
+
 test "however a dinner is broken, calling it off frees all of its guests, and nobody else" {
   var hall = Hall {}, tx = Tx.for_test()
   guests = List.filled_by(8, _ => hall.arrive())

@@ -85,6 +85,25 @@ test "a table's name is free once its last person leaves" with scenarios {
   })
 }
 
+test "a name is free once its dinner begins, and the diners are invited back to it" with scenarios {
+  with_server(() => {
+    var text = enter("ann", "join ann oak\nstart")
+    expect enter("bob", "join bob oak") == seated_at("oak", "Bob", 4)
+    while not text.contains("Dinner is over.") {
+      expect not text.contains("Sorry") and not text.contains("Bob")
+      text = match text.cut_text("Your turn: ").1 {
+        some(moves) => send("ann", "{moves.cut('|').0.trim()}\n")
+        none => receive("ann")
+      }
+    }
+
+    expect text.ends_with("\nSay 'join NAME oak' to dine again, or 'quit'.\n")
+    expect receive("bob") == ""
+    expect send("ann", "join ann oak\n") == seated_at("oak", "Bob and Ann", 3)
+    expect receive("bob") == seated_at("oak", "Bob and Ann", 3)
+  })
+}
+
 test "an ill-formed join seats nobody, and a table's name may have 16 letters" with scenarios {
   with_server(() => {
     refusal = "Sorry, say 'join NAME' or 'join NAME TABLE', each with up to 16 of a-z and 0-9.\n"

@@ -42,6 +42,13 @@ pub fn party(venue: Venue, names: [Text]) -> Text {
   "{heading}: {listed(names)}. Wait for {seat_count - names.size} more, or say 'start' to let the house fill in."
 }
 
+pub fn invitation(venue: Venue) -> Text {
+  match venue {
+    :open => "Say 'join NAME' to dine again, or 'quit'."
+    :named(table_name) => "Say 'join NAME {table_name}' to dine again, or 'quit'."
+  }
+}
+
 pub fn whole_menu() -> Text {
   "The menu:\n" + Dish.all.map(dish => "  {card(dish)}").join("\n")
 }
