@@ -16,12 +16,17 @@ turn you have to request or eat, and after 60 seconds the house moves for you.
 
 | Say | To |
 |-|-|
-| `join NAME` | Sit down. Dinner begins when five are seated. |
+| `join NAME` | Sit at the open table. Dinner begins when five are seated. |
+| `join NAME TABLE` | Sit with friends, at a table whose name you've agreed on. |
 | `start` | Begin now, with the house's philosophers in the empty seats. |
 | `request fork`, or just `fork` | Take a utensil, or join its queue if none is free. |
 | `eat lobster` | Earn a card's tokens if you hold what it needs. You put everything down and draw a card. |
 | `look`, `menu`, `help` | See the table and your cards, every dish, or the rules. |
 | `quit` | Leave. The house takes over your seat. |
+
+A table's name, like your own, is 1 to 16 of a-z and 0-9. There's no password and no list of tables.
+Anyone who knows a table's name can join it, so choose one that's hard to guess. Once your dinner
+begins, the name is free for a new party.
 
 In a queue, you spend each turn paying one token to every other diner who holds what you want. If
 your request leaves a group that no order of meals could free, you pay for the jam:

@@ -25,11 +25,13 @@ pub fn help(turn_time: Duration) -> Text {
     what you want. If your request leaves a group that no order of meals could
     free, that's a jam: you're fined {jam_fine}, and you put everything down.
 
-      join NAME  Sit down. Dinner begins when five are seated.
-      start      Begin now, with the house's philosophers in the empty seats.
-      look       See the table and your cards.
-      menu       See every dish.
-      quit       Leave. The house takes over your seat.
+      join NAME        Sit at the open table. Dinner begins when five are seated.
+      join NAME TABLE  Sit with friends, at a table whose name you've agreed on.
+                       Anyone who knows a table's name can join it.
+      start            Begin now, with the house's philosophers in the empty seats.
+      look             See the table and your cards.
+      menu             See every dish.
+      quit             Leave. The house takes over your seat.
     """
 }
 
