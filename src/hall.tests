@@ -2,9 +2,12 @@ import clock { FakeRandom }
 
 pub fn empty_hall() -> Hall { Hall {} }
 
+pub fn dinner_id_of(hall: Hall, guest: GuestId) -> DinnerId? {
+  if hall.guests.at(guest).place is :dining(id) { id } else { none }
+}
+
 pub fn dinner_of(hall: Hall, guest: GuestId) -> read Dinner? {
-  :dining(id) = hall.guests.at(guest).place else return none
-  hall.dinners.get(id)
+  hall.dinners.get(try dinner_id_of(hall, guest))
 }
 
 // A copy of the hall, in which the cards that this guest can't see have been dealt again.

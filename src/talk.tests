@@ -16,6 +16,8 @@ fn Hall.undergo(edit self, event: Event) {
   }
 }
 
+pub fn say(edit hall: Hall, guest: GuestId, line: Str) { hall.undergo(:says(guest, line)) }
+
 fn any_line(edit rng: Rng) -> Text {
   lines: List<Text> = match rng.below(8) {
     0 => ["look", "look", "menu", "help", "start", "join zed", "join zed oak", "mneu"]

@@ -1,4 +1,5 @@
 // Named tables, as players meet them on the real main.
+import tasks
 import server/scenarios { close }
 import ./house
 import ./main { receive, send, with_server }
@@ -55,6 +56,34 @@ test "two groups who arrive in turn each dine together" with scenarios {
     expect enter("a4", "join a4 oak") == seated_at("oak", "A1, A2, A3 and A4", 1)
     expect_dinner(enter("a5", "join a5 oak"), at_oak)
     for n in 1..=4 { expect_dinner(receive("a{n}"), at_oak) }
+  })
+}
+
+test "three groups who all join at once each dine together" with scenarios {
+  with_server(() => {
+    tables = ["oak", "elm", ""]
+    texts = simulate(
+      only: [],
+      () => tasks.map_index(15, i => send("p{i}", "join t{i % 3}p{i / 3} {tables[i % 3]}\n")),
+    )
+    for i, text in texts {
+      expect_dinner(text + receive("p{i}"), List.filled_by(5, n => "T{i % 3}p{n}"))
+    }
+  })
+}
+
+test "a friend who joins just as dinner is started either dines or begins a new party"
+    with scenarios {
+  with_server(() => {
+    _ = enter("ann", "join ann oak")
+    _ = receive("bob")
+    lines = [("ann", "start\n"), ("bob", "join bob oak\n")]
+    texts = simulate(only: [], () => tasks.map_index(2, i => send(lines[i].0, lines[i].1)))
+    if texts[1] == seated_at("oak", "Bob", 4) {
+      expect_dinner(texts[0], ["Ann"])
+    } else {
+      for text in texts { expect_dinner(text, ["Ann", "Bob"]) }
+    }
   })
 }
 

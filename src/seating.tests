@@ -1,0 +1,117 @@
+// Compares the hall with a plain list of people, as they come and go among three tables. After each
+// step it checks who dines with whom, who was told anything, and who has read a table's name.
+import random
+import shared_state { Tx }
+import tasks
+import ./dinner { GuestId, turn_time }
+import ./hall { Hall, dinner_id_of, dinner_of, empty_hall }
+import ./talk { say }
+
+const table_names: List<Text> = ["oak", "open"]
+
+data Person {
+  guest: GuestId,
+  name: Text = "",
+  waits_at: Text? = none,  // The open table is "".
+  dinner: Int? = none,
+  names_given: List<Text> = [],
+}
+
+type Model { hall: Hall, people: List<Person>, dinner_count: Int = 0 }
+
+// Everyone in this person's party or at their dinner, including them.
+fn Model.company(self, who: Int) -> List<Int> {
+  me = @people[who]
+  List.filled_by(@people.size, at => Int(at)).filter(at => {
+    at == who
+      or (me.waits_at is not none and @people[at].waits_at == me.waits_at)
+      or (me.dinner is not none and @people[at].dinner == me.dinner)
+  })
+}
+
+fn Model.serve(edit self, who: Int) {
+  @dinner_count += 1
+  for at in @company(who) {
+    @people[at].waits_at = none
+    @people[at].dinner = @dinner_count
+  }
+}
+
+// This and the other steps return who should have been told something.
+fn Model.join(edit self, who: Int, name: Text, table_name: Text) -> List<Int> {
+  say(edit @hall, @people[who].guest, "join {name} {table_name}")
+  @people[who].names_given.push(table_name)
+  if @people[who].waits_at is not none or @people[who].dinner is not none { return [who] }
+  if @people.any(other => other.waits_at == table_name and other.name == name) { return [who] }
+
+  @people[who].name = name
+  @people[who].waits_at = table_name
+  if @company(who).size == 5 { @serve(who) }
+  @company(who)
+}
+
+fn Model.start(edit self, who: Int) -> List<Int> {
+  say(edit @hall, @people[who].guest, "start")
+  if @people[who].waits_at is none { return [who] }
+  @serve(who)
+  @company(who)
+}
+
+fn Model.reconnect(edit self, who: Int) -> List<Int> {
+  var tx = Tx.for_test()
+  others = @company(who).filter(at => at != who)
+  @hall.leave(edit tx, @people[who].guest)
+  @people[who] = Person { guest: @hall.arrive() }
+  others
+}
+
+fn Model.end_dinner(edit self, who: Int, is_called_off: Bool) -> List<Int> {
+  var tx = Tx.for_test()
+  id = dinner_id_of(@hall, @people[who].guest) else return []
+  say(edit @hall, @people[who].guest, "look")
+  if is_called_off { @hall.call_off(edit tx, id) }
+  while @hall.is_seated(@people[who].guest) {
+    say(edit @hall, @people[who].guest, "fork")
+    _ = tasks.sleep(turn_time)
+    @hall.play_if_overdue(edit tx, id)
+  }
+
+  diners = @company(who)
+  for at in diners { @people[at].dinner = none }
+  diners
+}
+
+fn Model.expect_agreement(edit self, audience: [Int]) {
+  for at, person in copy @people {
+    told = @hall.take_outbox(person.guest).text
+    expect (told != "") == audience.has(at)
+    expect table_names.all(name => person.names_given.has(name) or not told.contains(name))
+    if person.waits_at is not none and told.starts_with("Seated") {
+      expect told.contains("Wait for {5 - @company(at).size} more")
+      expect @company(at).all(other => told.contains(@people[other].name))
+    }
+
+    expect @hall.is_seated(person.guest)
+      == (person.waits_at is not none or person.dinner is not none)
+    fellows = dinner_of(@hall, person.guest).map(dinner => Set.of(dinner.guests()))
+    expect fellows
+      == person.dinner.map(_ => Set.of(@company(at).map(other => @people[other].guest)))
+  }
+}
+
+test "people only meet, hear of and learn the name of the table that they asked for" (seed: u64) {
+  var rng = random.new(seed), hall = empty_hall()
+  people = List.filled_by(14, _ => Person { guest: hall.arrive() })
+  var model = Model { hall, people }
+  for _ in 0..150 {
+    who = rng.below(model.people.size)
+    audience = match rng.below(12) {
+      0 => model.start(who)
+      1 | 2 => model.reconnect(who)
+      3 => model.end_dinner(who, rng.chance(0.8))
+      else => model.join(who, "P{rng.below(10)}", table_names.get(rng.below(3)) else "")
+    }
+
+    model.expect_agreement(audience)
+  }
+}
