@@ -1,4 +1,4 @@
-// Plays sixty whole games at once on the built server, over real sockets.
+// Plays 120 whole games at once on the built server, over real sockets. Half are at named tables.
 import exec
 import net
 import settings
@@ -6,7 +6,8 @@ import streams
 import tasks
 import unix
 
-const player_count = 300
+const player_count = 600
+const named_table_count = 60
 
 fn main() {
   program = Env.get("PROGRAM") else panic("PROGRAM isn't set")
@@ -38,16 +39,35 @@ fn main() {
   }
 }
 
-// Plays one game, with the longest name and lines allowed, and returns the final scores.
+fn name_of(number: Int) -> Text { "P{number.zero_pad(15)}" }
+
+// Each group of friends arrives mixed in with the others. The open table is "".
+fn table_of(number: Int) -> Text {
+  if number % 2 == 0 { "" } else { "t{(number / 2 % named_table_count).zero_pad(15)}" }
+}
+
+fn check_company(number: Int, scores: Str) {
+  for other in 0..player_count {
+    if scores.contains(name_of(other)) and table_of(other) != table_of(number) {
+      panic("a player dined with someone who asked for another table")
+    }
+  }
+}
+
+// Plays one game, with the longest names and lines allowed, and returns the final scores.
 fn dine(port: net.Port, number: Int) -> Text {
   client = net.connect("127.0.0.1", port)
-  say(client, "join p{number.zero_pad(15)}")
+  say(client, "join {name_of(number)} {table_of(number)}")
 
   var lines = streams.LineReader.new(1000)
   while client.next_line(edit lines) {
     line = lines.line().utf8_lossy()
     if line.starts_with("Sorry") { panic("a move that was offered was refused") }
-    if line.starts_with("Tokens: ") { return line }
+    if line.starts_with("Tokens: ") {
+      check_company(number, line)
+      return line
+    }
+
     if line.strip_prefix("Your turn: ") is some(offer) {
       moves = offer.split('|').list()
       say(client, moves[Random.below(moves.size)])
