@@ -28,6 +28,10 @@ pub type Dinner {
 pub fn Dinner.new(party: [Diner], edit rng: Rng, now: MonotonicTime) -> Dinner {
   require party.size <= seat_count
 
+  claim every guest: GuestId {
+    if result.has_guest(guest) { party.any(diner => diner.guest == guest) }
+  }
+
   var diners = copy party
   for name in house.names {
     if diners.size < seat_count and not party.any(diner => diner.name == name) {
@@ -59,6 +63,9 @@ pub fn Dinner.play(edit self, guest: GuestId, move: Move, now: MonotonicTime) ->
   // A refused move costs no turn, and doesn't stop the clock.
   claim if fails { identical(self, old self) }
 
+  // Nobody comes or goes, and only this dinner's guests are told.
+  claim if succeeds { identical(@diners, old @diners) and @are_for_guests(result) }
+
   @play_seat(@seat_of(guest), move, now)
 }
 
@@ -66,6 +73,7 @@ pub fn Dinner.is_overdue(self, now: MonotonicTime) -> Bool { now >= @deadline }
 
 // Has the house move, for a seat of its own or for a guest whose time has run out.
 pub fn Dinner.play_if_overdue(edit self, now: MonotonicTime) -> List<Message> {
+  claim identical(@diners, old @diners) and @are_for_guests(result)
   claim if now < old @deadline { result.is_empty() and identical(self, old self) }
 
   // An overdue turn is played, once, and guests are told of that move and of nothing else.
@@ -95,6 +103,10 @@ fn lateness_notice(diner: Diner) -> Text {
 // The seat keeps its utensils and its place in a queue, so leaving does nothing to the others.
 pub fn Dinner.leave(edit self, guest: GuestId, now: MonotonicTime) -> List<Message> {
   claim identical(@game, old @game)
+  claim @are_for_guests(result)
+  claim every other: GuestId {
+    if @has_guest(other) { (old self).has_guest(other) }
+  }
 
   seat = @seat_of(guest)
   @diners[seat].guest = none
@@ -102,7 +114,19 @@ pub fn Dinner.leave(edit self, guest: GuestId, now: MonotonicTime) -> List<Messa
   @tell_each(_ => "{@diners[seat].name} has left, and the house takes over that seat.")
 }
 
-pub fn Dinner.guests(self) -> List<GuestId> { @diners.filter_map(diner => diner.guest) }
+pub fn Dinner.guests(self) -> List<GuestId> {
+  claim every guest: GuestId { result.has(guest) == @has_guest(guest) }
+
+  @diners.filter_map(diner => diner.guest)
+}
+
+pub spec fn Dinner.has_guest(self, guest: GuestId) -> Bool {
+  @diners.any(diner => diner.guest == guest)
+}
+
+pub spec fn Dinner.are_for_guests(self, messages: [Message]) -> Bool {
+  every message in messages { @has_guest(message.to) }
+}
 
 pub fn Dinner.has_ended(self) -> Bool { @game.to_move() is none or @guests().is_empty() }
 

@@ -1,4 +1,6 @@
 // The state that all connections share: the guests, the gathering parties, and the dinners.
+part separation
+
 import random
 import shared_state { SharedState, Table, Tx, Visitor }
 import tasks
@@ -32,12 +34,28 @@ fn Guest.move_to(edit self, place: Place) {
   @moved_at = Clock.monotonic()
 }
 
+type Guests = Table<GuestId, Guest>
+
+fn move_all(edit guests: Guests, movers: [GuestId], place: Place) {
+  claim have_moved(movers, place, old guests, guests)
+
+  for at, guest in movers {
+    invariant have_moved(movers[..at], place, old guests, guests)
+
+    guests.at_to_edit(guest).move_to(place)
+  }
+}
+
 pub type Hall {
-  guests: Table<GuestId, Guest> = Table(),
+  guests: Guests = Table(),
   dinners: Table<DinnerId, Dinner> = Table(),
   parties: Table<Venue, List<Diner>> = Table(),  // who is waiting for dinner at each table
   last_id: Int = 0,
 }
+  claim parties_are_apart(@parties, @guests)
+  claim dinners_are_apart(@dinners, @guests, @last_id)
+  claim diners_asked_alike(@guests)
+  claim no_id_is_above(@last_id, @guests)
 
 fn Hall.visit_tables(edit self, edit visitor: Visitor) {
   @guests.visit(edit visitor)
@@ -54,6 +72,8 @@ pub fn Hall.arrive(edit self) -> GuestId {
 }
 
 pub fn Hall.leave(edit self, edit tx: Tx, guest: GuestId) {
+  claim stays_in_company(guest, old self, self)
+
   place = @guests.at(guest).place
   venue = copy @guests.at(guest).venue
   @guests.remove(guest)
@@ -64,11 +84,21 @@ pub fn Hall.leave(edit self, edit tx: Tx, guest: GuestId) {
       @announce_party(edit tx, venue)
       if @parties.at(venue).is_empty() { @parties.remove(venue) }
     }
-    :dining(id) => @change_dinner(edit tx, id, dinner => dinner.leave(guest, Clock.monotonic()))
+    :dining(id) => {
+      messages = @dinners.at_to_edit(id).leave(guest, Clock.monotonic())
+      prove not @guests.has(guest)
+      prove every other: GuestId {
+        other == guest or identical(@guests.get(other), (old @guests).get(other))
+      }
+
+      @follow_up(edit tx, id, messages)
+    }
   }
 }
 
 pub fn Hall.show_out(edit self, edit tx: Tx, guest: GuestId) {
+  claim only_tells([guest], old self, self)
+
   @tell(edit tx, guest, "Goodbye.")
   @guests.at_to_edit(guest).outbox.is_last = true
 }
@@ -79,6 +109,15 @@ pub fn Hall.is_seated(self, guest: GuestId) -> Bool { @guests.at(guest).place is
 pub fn Hall.moved_at(self, guest: GuestId) -> MonotonicTime { @guests.at(guest).moved_at }
 
 pub fn Hall.join(edit self, edit tx: Tx, guest: GuestId, name: Str, venue: Venue) {
+  claim stays_in_party(guest, venue, old self, self)
+
+  // A guest gets no seat but at the table that they ask for, and keeps one that they already have.
+  claim if (old @guests).get(guest)?.place == :foyer {
+    if @guests.get(guest) is some(row) { row.place is :foyer or row.venue == venue }
+  } else {
+    only_tells([guest], old self, self)
+  }
+
   if @guests.at(guest).place is not :foyer { return @tell_place(edit tx, guest) }
   if @parties.get(venue) is some(party) and party.any(diner => diner.name == name) {
     return @tell(edit tx, guest, "Sorry, someone at this table has that name.")
@@ -92,6 +131,8 @@ pub fn Hall.join(edit self, edit tx: Tx, guest: GuestId, name: Str, venue: Venue
 }
 
 pub fn Hall.start(edit self, edit tx: Tx, guest: GuestId) {
+  claim stays_in_company(guest, old self, self)
+
   if @guests.at(guest).place is not :gathering { return @tell_place(edit tx, guest) }
 
   venue = @guests.at(guest).venue
@@ -100,21 +141,27 @@ pub fn Hall.start(edit self, edit tx: Tx, guest: GuestId) {
   @parties.remove(venue)
   @last_id += 1
   id = DinnerId(@last_id)
-  for seated in dinner.guests() { @guests.at_to_edit(seated).move_to(:dining(id)) }
+  move_all(edit @guests, dinner.guests(), :dining(id))
   @deliver(edit tx, dinner.opening())
   @dinners.put(id, dinner)
 }
 
 pub fn Hall.look(edit self, edit tx: Tx, guest: GuestId) {
+  claim only_tells([guest], old self, self)
+
   :dining(id) = @guests.at(guest).place else return @tell_place(edit tx, guest)
   @tell(edit tx, guest, @dinners.at(id).look(guest))
 }
 
 pub fn Hall.play(edit self, edit tx: Tx, guest: GuestId, move: Move) {
+  claim stays_in_company(guest, old self, self)
+
   :dining(id) = @guests.at(guest).place else return @tell_place(edit tx, guest)
-  @change_dinner(edit tx, id, dinner => dinner.play(guest, move, Clock.monotonic())) catch refusal {
-    @tell(edit tx, guest, wording.refusal(refusal))
+  messages = @dinners.at_to_edit(id).play(guest, move, Clock.monotonic()) catch refusal {
+    return @tell(edit tx, guest, wording.refusal(refusal))
   }
+
+  @follow_up(edit tx, id, messages)
 }
 
 pub fn Hall.overdue_dinners(self) -> List<DinnerId> {
@@ -124,42 +171,54 @@ pub fn Hall.overdue_dinners(self) -> List<DinnerId> {
 
 // The dinner may have moved on, or ended, since it was found to be overdue.
 pub fn Hall.play_if_overdue(edit self, edit tx: Tx, id: DinnerId) {
+  claim stays_at_dinner(id, old self, self)
+
   if not @dinners.has(id) { return }
-  @change_dinner(edit tx, id, dinner => dinner.play_if_overdue(Clock.monotonic()))
+  messages = @dinners.at_to_edit(id).play_if_overdue(Clock.monotonic())
+  @follow_up(edit tx, id, messages)
 }
 
 // A bug may have left the dinner in any state, so this doesn't ask it who its guests are.
 pub fn Hall.call_off(edit self, edit tx: Tx, id: DinnerId) {
+  claim stays_at_dinner(id, old self, self)
+
   guests = @guests.keys_where((_, guest) => guest.place == :dining(id))
   for guest in guests {
+    invariant only_tells(guests, old self, self)
+
     @tell(edit tx, guest, "Sorry, a fault in the server has ended this dinner.")
   }
 
   @clear_away(edit tx, id, guests)
 }
 
-// Delivers what the change has to say, and clears the dinner away if that was its end.
-fn Hall.change_dinner<E>(
-  edit self,
-  edit tx: Tx,
-  id: DinnerId,
-  change: fn(edit Dinner) -> List<Message> fails E,
-) {
-  messages = change(edit @dinners.at_to_edit(id))
+// Delivers what a change to a dinner has to say, and clears the dinner away if that was its end.
+fn Hall.follow_up(edit self, edit tx: Tx, id: DinnerId, messages: [Message]) {
+  proved require @dinners.get(id) is some(dinner) and dinner.are_for_guests(messages)
+
+  claim stays_at_dinner(id, old self, self)
+
   @deliver(edit tx, messages)
   if @dinners.at(id).has_ended() { @clear_away(edit tx, id, @dinners.at(id).guests()) }
 }
 
 fn Hall.clear_away(edit self, edit tx: Tx, id: DinnerId, guests: [GuestId]) {
-  for guest in guests {
-    @guests.at_to_edit(guest).move_to(:foyer)
-    @tell(edit tx, guest, wording.invitation(@guests.at(guest).venue))
-  }
+  proved require every guest in guests { is_nowhere_else(@guests, guest, id) }
+
+  claim stays_at_dinner(id, old self, self)
 
   @dinners.remove(id)
+  move_all(edit @guests, guests, :foyer)
+  for guest in guests {
+    invariant stays_at_dinner(id, old self, self)
+
+    @tell(edit tx, guest, wording.invitation(@guests.at(guest).venue))
+  }
 }
 
 fn Hall.announce_party(edit self, edit tx: Tx, venue: Venue) {
+  claim only_tells(@parties.at(venue).filter_map(diner => diner.guest), old self, self)
+
   party = @parties.at(venue)
   text = wording.party(venue, party.map(diner => diner.name))
   for guest in party.filter_map(diner => diner.guest) { @tell(edit tx, guest, text) }
@@ -177,11 +236,15 @@ fn Hall.tell_place(edit self, edit tx: Tx, guest: GuestId) {
 }
 
 fn Hall.deliver(edit self, edit tx: Tx, messages: [Message]) {
+  claim only_tells(messages.map(message => message.to), old self, self)
+
   for message in messages { @tell(edit tx, message.to, message.text) }
 }
 
 // Replies go through the outbox too, so that a guest reads everything in the order it happened.
 pub fn Hall.tell(edit self, edit tx: Tx, guest: GuestId, text: Str) {
+  claim only_tells([guest], old self, self)
+
   edit outbox = @guests.at_to_edit(guest).outbox
   if outbox.is_last { return }
   outbox.is_last = outbox.text.size + text.size > max_outbox_size
