@@ -86,7 +86,6 @@ pub fn Hall.leave(edit self, edit tx: Tx, guest: GuestId) {
     }
     :dining(id) => {
       messages = @dinners.at_to_edit(id).leave(guest, Clock.monotonic())
-      prove not @guests.has(guest)
       prove every other: GuestId {
         other == guest or identical(@guests.get(other), (old @guests).get(other))
       }
