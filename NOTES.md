@@ -1,7 +1,9 @@
 # Notes
 
 ## Open questions
-None.
+- **Should "Sorry, you have no seat. Say 'join NAME' first." give the table too?** We assume not, so
+  only the invitation does. But a friend who types a move just after their dinner has ended reads
+  this line last, and following it takes them to the open table.
 
 ## Rules that must always hold
 1. Every utensil is on the table or in exactly one hand.
@@ -36,6 +38,8 @@ None.
   joins under it begins a new party.
 - A named table's "Seated" lines give its name, and so does the invitation to dine again when its
   dinner ends or is called off.
+- All tables share the server's capacity, so a crowd at others can slow a reply, or leave no room
+  for a friend to connect.
 - Someone who has a seat keeps it if they say `join` again, whichever table they ask for.
 - The house sees only the cards of the seat that it's moving for, and takes a second over each move.
   It uses a late player's cards to choose their move, even though that move may give a card away.

@@ -71,13 +71,20 @@ a meal. A fine has to be one that you could see coming, and a verdict mustn't gi
   none before. Guests are told of that move and nothing else, and a move that the house chooses on
   its turn is never refused (src/dinner.stet, src/house.stet). That it always finds one, setting
   the deadline, and checking the clock in time are only tested.
+- A guest is only seated at the table that they asked for, and the guests at one dinner all asked
+  for the same one. When a guest joins, starts, looks, moves or leaves, nobody outside that party or
+  dinner is sent anything, or has their seat, party or dinner changed. The same goes for the house's
+  moves and for calling off a dinner (src/hall.stet, src/separation.stet). Reading the table's name
+  from the line, that a join or a start takes effect at all, and that no message gives away another
+  table's name are only tested.
 
 A proof is about calls that return. If a bug made one panic, that would end one connection, or call
 off one dinner if it was in the house's move.
 
 ## What's only tested
 Also only tested are the menu's numbers, the deal, the lots for seats, how well the house plays, all
-wording, commands, seating, time and size limits, disconnections and calling off a dinner.
+wording, commands, time and size limits, disconnections, and the rest of seating and of calling off
+a dinner.
 - Whole games are compared with a plain model that tries every order of meals (src/model.tests).
 - Players keep score from just the lines that they read, which has to match every table, jam and
   winner that they're shown (src/scorecard.tests).
@@ -85,4 +92,6 @@ wording, commands, seating, time and size limits, disconnections and calling off
   exactly the same (src/talk.tests).
 - Deals and seats are counted for fairness over a thousand or more seeds, and no two dinners may
   share a deal (src/game.tests, src/dinner.tests, src/hall.tests).
-- 300 players dine at once on the built server (test/run.stet).
+- People come and go at random among three tables, and a plain model says who dines together, who is
+  told anything and who may read a table's name (src/seating.tests).
+- 600 players dine at once on the built server, half of them at named tables (test/run.stet).
