@@ -1,9 +1,7 @@
 # Notes
 
 ## Open questions
-- **Should "Sorry, you have no seat. Say 'join NAME' first." give the table too?** We assume not, so
-  only the invitation does. But a friend who types a move just after their dinner has ended reads
-  this line last, and following it takes them to the open table.
+None.
 
 ## Rules that must always hold
 1. Every utensil is on the table or in exactly one hand.
@@ -18,18 +16,31 @@
 9. Nothing that someone says or does at another table starts my dinner, changes my party, or changes
    what I read.
 10. Nobody learns my table's name from the server unless they gave that name themselves.
+11. I'm never trapped in a queue: on each of my turns there I may fold. That changes nobody's
+    tokens, leaves nobody stuck, and keeps the others in order.
+12. I pay for waiting only when I, or the house for me, choose to wait, and the holders get all of
+    it.
+13. Nobody else learns which card I gave up, or which I drew.
 
 ## Other rules
 - Secret cards don't count toward a jam. It's worked out from the hands and the queues, supposing
   that any diner outside a queue can finish a meal. So diners whose cards already doom them aren't
   named until the last of them has joined a queue.
 - After a jam, the fined diner leaves the queue and puts everything down, and dinner goes on.
-- A diner in a queue only waits.
+- A diner in a queue has a turn like anyone else, on which they can only wait or fold. Nobody else
+  can do either, and a diner who is handed their utensil before their turn has an ordinary one.
+- A move gets the first refusal that applies: it's ill-formed, the player isn't at a dinner, it's
+  out of turn, it's the wrong kind for being in or out of a queue, or a card or utensils rule it
+  out. So `request knife` from a queue is told how to request, and not to wait or fold.
+- In a queue, the house folds if that seat has already waited since it last joined a queue, and the
+  diners whom it would pay outnumber the others who are queuing for a kind of utensil that it holds.
+  Otherwise it waits. A wait counts whether the player or the house chose it. The house never gives
+  up on a card.
 - Everyone who is stuck is named, including a diner with empty hands who is queuing behind the jam.
 - A diner can go into debt, so waiting and jamming always cost something. A tie is a shared win.
 - A diner may request a utensil that their cards don't need, unless they already hold every copy.
-- The deck has three cards of each dish, and an eaten card is shuffled back in after its
-  replacement is drawn. Seats are drawn by lot.
+- The deck has three cards of each dish, and a card that's eaten or given up is shuffled back in
+  after its replacement is drawn, which may be another of the same dish. Seats are drawn by lot.
 - A diner's or a table's name is 1 to 16 of a-z and 0-9. Names and commands ignore case, and a
   table's name is shown in lower case. A diner's name need only be unique in their own party.
 - One party gathers at the open table, and one under each name that's asked for. No name leads to
@@ -37,7 +48,8 @@
 - A table's name is free again as soon as its dinner begins or its last person leaves. Whoever then
   joins under it begins a new party.
 - A named table's "Seated" lines give its name, and so does the invitation to dine again when its
-  dinner ends or is called off.
+  dinner ends or is called off. "Sorry, you have no seat" gives it to someone whose last seat on
+  this connection was there.
 - All tables share the server's capacity, so a crowd at others can slow a reply, or leave no room
   for a friend to connect.
 - Someone who has a seat keeps it if they say `join` again, whichever table they ask for.
