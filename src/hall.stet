@@ -226,7 +226,7 @@ fn Hall.announce_party(edit self, edit tx: Tx, venue: Venue) {
 // Answers a command that makes no sense where the guest is.
 fn Hall.tell_place(edit self, edit tx: Tx, guest: GuestId) {
   text = match @guests.at(guest).place {
-    :foyer => "Sorry, you have no seat. Say 'join NAME' first."
+    :foyer => wording.no_seat(@guests.at(guest).venue)
     :gathering => "Sorry, you're seated, but dinner hasn't begun. Wait for others, or say 'start'."
     :dining(_) => "Sorry, your dinner has already begun."
   }

@@ -204,7 +204,7 @@ test "a player who never moves still hears the results" with scenarios {
 }
 
 // Says nothing until dinner is over or the server hangs up, and returns all that was read.
-fn sit_out_dinner(connection: Str) -> Text {
+pub fn sit_out_dinner(connection: Str) -> Text {
   var text = ""
   while not text.contains("to dine again") and not text.contains("Goodbye.") {
     wait(10s)

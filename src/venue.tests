@@ -2,7 +2,7 @@
 import tasks
 import server/scenarios { close }
 import ./house
-import ./main { receive, send, with_server }
+import ./main { receive, send, sit_out_dinner, with_server }
 
 // Connects, and returns the answer to a first line.
 fn enter(connection: Str, line: Str) -> Text {
@@ -130,6 +130,28 @@ test "a name is free once its dinner begins, and the diners are invited back to 
     expect receive("bob") == ""
     expect send("ann", "join ann oak\n") == seated_at("oak", "Bob and Ann", 3)
     expect receive("bob") == seated_at("oak", "Bob and Ann", 3)
+  })
+}
+
+test "someone with no seat is pointed to the table where they last had one" with scenarios {
+  with_server(() => {
+    to_open = "Sorry, you have no seat. Say 'join NAME' first.\n"
+    to_oak = "Sorry, you have no seat. Say 'join NAME oak' first.\n"
+    _ = enter("ann", "join ann oak\nstart")
+    _ = sit_out_dinner("ann")
+    for line in ["fork", "look", "start"] {
+      expect send("ann", "{line}\n") == to_oak
+      expect enter("new {line}", line) == to_open
+    }
+
+    // A join that's refused gives no seat.
+    _ = enter("bob", "join bob elm")
+    expect send("ann", "join bob elm\n") == "Sorry, someone at this table has that name.\n"
+    expect send("ann", "fork\n") == to_oak
+
+    _ = send("ann", "join ann\nstart\n")
+    _ = sit_out_dinner("ann")
+    expect send("ann", "fork\n") == to_open
   })
 }
 

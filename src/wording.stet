@@ -44,10 +44,16 @@ pub fn party(venue: Venue, names: [Text]) -> Text {
   "{heading}: {listed(names)}. Wait for {seat_count - names.size} more, or say 'start' to let the house fill in."
 }
 
-pub fn invitation(venue: Venue) -> Text {
+pub fn invitation(venue: Venue) -> Text { "Say '{join_command(venue)}' to dine again, or 'quit'." }
+
+pub fn no_seat(last_venue: Venue) -> Text {
+  "Sorry, you have no seat. Say '{join_command(last_venue)}' first."
+}
+
+fn join_command(venue: Venue) -> Text {
   match venue {
-    :open => "Say 'join NAME' to dine again, or 'quit'."
-    :named(table_name) => "Say 'join NAME {table_name}' to dine again, or 'quit'."
+    :open => "join NAME"
+    :named(table_name) => "join NAME {table_name}"
   }
 }
 
