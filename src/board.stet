@@ -22,9 +22,7 @@ pub type Outcome =
   | queued(utensil: Utensil, place: Size)
   | jammed(utensil: Utensil, stuck: Group, handovers: List<Handover>)
   | ate(dish: Dish, handovers: List<Handover>)
-
-// A turn that a diner spent in a queue, paying a token to each of `holders`.
-pub data Wait { seat: Seat, utensil: Utensil, holders: Group }
+  | waited(utensil: Utensil, paid: Group)
 
 // The outcome says exactly what the diner's move did to the cutlery.
 pub spec fn describes(outcome: Outcome, before: Cutlery, after: Cutlery, seat: Seat) -> Bool {
@@ -34,6 +32,9 @@ pub spec fn describes(outcome: Outcome, before: Cutlery, after: Cutlery, seat: S
     :queued(utensil, place) => before.supply(utensil).spare == 0
       and is_requested(before, after, seat, utensil)
       and place == after.supply(utensil).queue.size
+    :waited(utensil, paid) => after == before
+      and before.supply(utensil).queue.has(seat)
+      and are_other_holders(paid, before, seat, utensil)
     // A jam undoes the request, and then leaves the cutlery just as a meal would.
     :jammed(_, _, handovers) | :ate(_, handovers) => handovers == handovers_due(before, seat)
       and every utensil: Utensil {
@@ -48,32 +49,31 @@ pub spec fn answers(outcome: Outcome, requested: Utensil, would_be_stuck: Group)
     :took(utensil) | :queued(utensil, _) => utensil == requested and would_be_stuck == nobody
     :jammed(utensil, stuck, _) =>
       utensil == requested and stuck == would_be_stuck and stuck != nobody
-    :ate(_, _) => false
+    :ate(_, _) | :waited(_, _) => false
   }
 }
 
-// What a move earns the diner who made it.
+// The tokens that a move brings into play, or takes out of it.
 pub spec fn reward(outcome: Outcome) -> Int {
   match outcome {
-    :took(_) | :queued(_, _) => 0
+    :took(_) | :queued(_, _) | :waited(_, _) => 0
     :jammed(_, _, _) => -jam_fine
     :ate(dish, _) => dish.worth
   }
 }
 
-// Those who are paid are the other diners who hold what is being waited for.
-pub spec fn names_the_holders(wait: Wait, cutlery: Cutlery) -> Bool {
+spec fn are_other_holders(group: Group, cutlery: Cutlery, seat: Seat, utensil: Utensil) -> Bool {
   every other in 0..seat_count {
-    wait.holders[other] == (other != wait.seat and cutlery.supply(wait.utensil).held[other] > 0)
+    group[other] == (other != seat and cutlery.supply(utensil).held[other] > 0)
   }
 }
 
-// What a wait does to one diner's tokens.
-pub spec fn gain(wait: Wait, seat: Seat) -> Int {
-  if seat == wait.seat {
-    -wait.holders.count(is_holder => is_holder)
+// What a move does to one diner's tokens.
+pub spec fn gain(outcome: Outcome, mover: Seat, seat: Seat) -> Int {
+  if outcome is :waited(_, paid) {
+    if seat == mover { -paid.count(is_paid => is_paid) } else { Int(paid[seat]) }
   } else {
-    Int(wait.holders[seat])
+    if seat == mover { reward(outcome) } else { 0 }
   }
 }
 
@@ -153,28 +153,31 @@ pub fn Board.eat(edit self, seat: Seat, dish: Dish) -> Outcome {
   :ate(dish, handovers)
 }
 
-pub fn Board.wait(edit self, seat: Seat, utensil: Utensil) -> Wait {
-  claim result.seat == seat and result.utensil == utensil and names_the_holders(result, @cutlery)
+pub fn Board.wait(edit self, seat: Seat) -> Outcome {
+  proved require @cutlery.is_waiting(seat)
+
+  claim describes(result, old @cutlery, @cutlery, seat)
   claim every other in 0..seat_count {
-    @tokens[other] == (old @tokens)[other] + gain(result, other)
+    @tokens[other] == (old @tokens)[other] + gain(result, seat, other)
   }
 
   // Each other holder collects one token, and the waiting diner pays exactly what they collect.
-  claim every other in 0..seat_count {
-    is_holder = @cutlery.supply(utensil).held[other] > 0
+  claim result is :waited(awaited, _) and every other in 0..seat_count {
+    is_holder = @cutlery.supply(awaited).held[other] > 0
     other == seat or @tokens[other] == (old @tokens)[other] + Int(is_holder)
   }
 
   claim @tokens.sum() == (old @tokens).sum()
   claim @cutlery == old @cutlery
 
-  var holders = nobody
+  utensil = @cutlery.awaited(seat) else panic("the diner isn't in a queue")
+  var paid = nobody
   for holder, count in @cutlery.supply(utensil).held {
     if holder == seat or count == 0 { continue }
-    holders[holder] = true
+    paid[holder] = true
     @tokens[seat] -= 1
     @tokens[holder] += 1
   }
 
-  Wait { seat, utensil, holders }
+  :waited(utensil, paid)
 }

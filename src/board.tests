@@ -2,14 +2,14 @@ test "a waiting diner pays each other holder once, however many copies they have
   var board = Board()
   for seat in [0, 0, 2] { expect board.request(seat, :fork) == :took(:fork) }
   expect board.request(2, :fork) == :queued(:fork, 1)
-  expect board.wait(2, :fork).holders == [true, false, false, false, false]
+  expect board.wait(2) == :waited(:fork, [true, false, false, false, false])
   expect board.tokens == [21, 20, 19, 20, 20]
 }
 
 test "a diner with no tokens left goes into debt" {
   var board = Board()
   for seat in [0, 1, 2] { _ = board.request(seat, :nutcracker) }
-  for _ in 0..11 { _ = board.wait(2, :nutcracker) }
+  for _ in 0..11 { _ = board.wait(2) }
   expect board.tokens == [31, 31, -2, 20, 20]
 }
 

@@ -27,6 +27,7 @@ pub fn parse(line: [u8]) -> Command fails Mistake {
     ["eat", word] if Dish.from_name(word) is some(dish) => :play(:eat(dish))
     ["eat", ..] => fail Mistake { advice: "say 'eat DISH', with the dish on one of your cards" }
     [word] if Utensil.from_name(word) is some(utensil) => :play(:request(utensil))
+    ["wait"] => :play(:wait)
     ["start"] => :start
     ["look"] => :look
     ["menu"] => :menu
@@ -49,6 +50,7 @@ expect parse("join ann\tOak2 ") == :join("Ann", :named("oak2"))
 expect parse("request\tspoon") == :play(:request(:spoon))
 expect parse("spoon") == :play(:request(:spoon))
 expect parse("eat crab") == :play(:eat(:crab))
+expect parse("Wait") == :play(:wait)
 expect parse([0xff]) fails _
 expect parse("join {"a".repeat(16)}") is :join(_, _)
 expect parse("join {"a".repeat(17)}") fails _

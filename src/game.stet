@@ -1,9 +1,6 @@
 // One game: the turns, the secret cards, and which moves are allowed.
 import random { Rng }
-import ./board {
-  Board, Outcome, Wait, answers, describes, gain, jam_after, names_the_holders, reward,
-}
-import ./cutlery { Cutlery }
+import ./board { Board, Outcome, answers, describes, gain, jam_after, reward }
 import ./menu { Dish, Utensil }
 import ./seat { Seat, all_seats, seat_count }
 
@@ -20,15 +17,19 @@ pub type Game {
   deck: List<Dish>,            // The first is on top.
   rng: Rng,                    // decides where an eaten card goes in the deck
 }
-  // The turn never rests with a diner who is in a queue.
-  claim if diner_at(@turns_taken) is some(seat) { not @board.cutlery.is_waiting(seat) }
 
-pub type Move = request(Utensil) | eat(Dish)
+pub type Move = request(Utensil) | eat(Dish) | wait
 
-pub type Refusal = not_your_turn | holds_every_copy(Utensil) | no_card(Dish) | not_equipped(Dish)
+pub type Refusal =
+  | not_your_turn
+  | in_a_queue
+  | not_in_a_queue
+  | holds_every_copy(Utensil)
+  | no_card(Dish)
+  | not_equipped(Dish)
 
-// What a move did, which everyone may know. `waits` are the turns that then passed in queues.
-pub data Report { seat: Seat, outcome: Outcome, waits: List<Wait> }
+// What a move did, which everyone may know.
+pub data Report { seat: Seat, outcome: Outcome }
 
 // All that one diner may know.
 pub data View { seat: Seat, cards: Cards, board: Board, round: Int, to_move: Seat? }
@@ -73,25 +74,31 @@ pub proof fn cards_are_secret(one: Game, other: Game, seat: Seat) {
 
 pub fn View.refusal(self, move: Move) -> Refusal? {
   if @to_move != @seat { return :not_your_turn }
+  is_queuing = @board.cutlery.is_waiting(@seat)
   match move {
+    :request(_) | :eat(_) if is_queuing => :in_a_queue
+    :wait if not is_queuing => :not_in_a_queue
     :request(utensil) => {
       held = @board.cutlery.supply(utensil).held[@seat]
       if held == utensil.copies { :holds_every_copy(utensil) } else { none }
     }
     :eat(dish) if not @cards.has(dish) => :no_card(dish)
     :eat(dish) if not @board.cutlery.is_equipped(@seat, dish) => :not_equipped(dish)
-    :eat(_) => none
+    :eat(_) | :wait => none
   }
 }
 
 pub fn Game.play(edit self, seat: Seat, move: Move) -> Report fails Refusal {
   // A move is accepted exactly when it's the diner's turn, and they have what it takes.
+  spec was_queuing = (old @board).cutlery.is_waiting(seat)
   claim succeeds
     == ((old self).to_move() == seat and match move {
-      :request(utensil) => (old @board).cutlery.supply(utensil).held[seat] < utensil.copies
-      :eat(dish) => (old @cards)[seat].has(dish) and every utensil: Utensil {
+      :request(utensil) =>
+        not was_queuing and (old @board).cutlery.supply(utensil).held[seat] < utensil.copies
+      :eat(dish) => not was_queuing and (old @cards)[seat].has(dish) and every utensil: Utensil {
         (old @board).cutlery.supply(utensil).held[seat] >= dish.needs(utensil)
       }
+      :wait => was_queuing
     })
 
   claim if fails { identical(self, old self) }
@@ -103,18 +110,13 @@ pub fn Game.play(edit self, seat: Seat, move: Move) -> Report fails Refusal {
       and describes(result.outcome, (old @board).cutlery, @board.cutlery, seat)
   }
 
-  // The turn passes over just the diners who are in queues, and each has one wait in the report.
-  claim if succeeds {
-    @turns_taken == old @turns_taken + 1 + result.waits.size
-      and are_waits_from(old @turns_taken + 1, result.waits, @board.cutlery)
-  }
+  // Each move uses up one turn, so nobody is passed over.
+  claim if succeeds { @turns_taken == old @turns_taken + 1 }
 
-  // Tokens change by the move's own meal or fine, by those waits, and in no other way.
+  // Tokens change by the move's own meal, fine or wait, and in no other way.
   claim if succeeds {
     every other in 0..seat_count {
-      own = if other == seat { reward(result.outcome) } else { 0 }
-      @board.tokens[other]
-        == (old @board).tokens[other] + own + result.waits.sum(wait => gain(wait, other))
+      @board.tokens[other] == (old @board).tokens[other] + gain(result.outcome, seat, other)
     }
   }
 
@@ -138,9 +140,11 @@ pub fn Game.play(edit self, seat: Seat, move: Move) -> Report fails Refusal {
       @replace_card(seat, dish)
       @board.eat(seat, dish)
     }
+    :wait => @board.wait(seat)
   }
 
-  Report { seat, outcome, waits: pass_turn(edit @board, edit @turns_taken) }
+  @turns_taken += 1
+  Report { seat, outcome }
 }
 
 spec fn is_outcome_of(move: Move, outcome: Outcome, before: Board, seat: Seat) -> Bool {
@@ -148,16 +152,7 @@ spec fn is_outcome_of(move: Move, outcome: Outcome, before: Board, seat: Seat) -
     :request(utensil) => not before.cutlery.is_waiting(seat)
       and answers(outcome, utensil, jam_after(before.cutlery, seat, utensil))
     :eat(dish) => outcome is :ate(eaten, _) and eaten == dish
-  }
-}
-
-// There's a wait for each turn from `first` on, by that turn's diner, for what they're queuing for.
-spec fn are_waits_from(first: Int, waits: [Wait], cutlery: Cutlery) -> Bool {
-  every at, wait in waits {
-    first + at < turn_count
-      and wait.seat == (first + at) % seat_count
-      and cutlery.supply(wait.utensil).queue.has(wait.seat)
-      and names_the_holders(wait, cutlery)
+    :wait => outcome is :waited(_, _)
   }
 }
 
@@ -178,29 +173,6 @@ fn Game.replace_card(edit self, seat: Seat, dish: Dish) {
   @deck.push(dish)
   @cards[seat][at] = @deck.remove(0)
   if not @deck.is_empty() { @deck.swap(@rng.below(@deck.size), @deck.size - 1) }
-}
-
-// Moves on to the next diner who isn't in a queue. Those on the way pay for waiting.
-fn pass_turn(edit board: Board, edit turn: Size) -> List<Wait> {
-  claim if diner_at(turn) is some(seat) { not board.cutlery.is_waiting(seat) }
-  claim turn == old turn + 1 + result.size
-  claim every skipped in (old turn + 1)..turn { board.cutlery.is_waiting(skipped % seat_count) }
-  claim are_waits_from(old turn + 1, result, board.cutlery)
-  claim every seat in 0..seat_count {
-    board.tokens[seat] == (old board).tokens[seat] + result.sum(wait => gain(wait, seat))
-  }
-
-  claim board.tokens.sum() == (old board).tokens.sum()
-  claim board.cutlery == (old board).cutlery
-
-  var waits = List<Wait>()
-  turn += 1
-  while diner_at(turn) is some(seat) and board.cutlery.awaited(seat) is some(utensil) {
-    waits.push(board.wait(seat, utensil))
-    turn += 1
-  }
-
-  waits
 }
 
 // Everyone who has the most tokens.

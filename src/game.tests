@@ -66,19 +66,28 @@ test "an eaten card is replaced from the top of the deck, and goes back into it"
   var game = rigged()
   game.request_each([:fork, :fork, :spoon, :spoon, :spoon])
   game.request_each([:nutcracker, :fork, :fork, :nutcracker])
+  _ = game.play(4, :wait)
   _ = game.play(0, :eat(:lobster))
   expect game.view(0).cards == [:spaghetti, :crab]
   expect game.view(1).cards == [:spaghetti, :lobster]
   expect game.deck == [:trifle, :lobster] or game.deck == [:lobster, :trifle]
 }
 
-test "diners in a queue spend their turns paying" {
+test "diners in a queue have their turns, and pay when they wait" {
   var game = rigged()
-  game.request_each([:nutcracker, :nutcracker, :nutcracker, :nutcracker, :fork, :fork])
-  expect game.play(1, :request(:fork)).waits.map(wait => wait.seat) == [2, 3]
+  game.request_each([:nutcracker, :nutcracker, :nutcracker, :nutcracker, :fork, :fork, :fork])
+  expect game.board.tokens == [20; 5]
+  for seat in [2, 3] { _ = game.play(seat, :wait) }
   expect game.to_move() == 4
   expect game.board.tokens == [22, 22, 18, 18, 20]
   expect game.leaders() == [0, 1]
+}
+
+test "a diner in a queue can't eat, even with all that the dish needs" {
+  var game = rigged()
+  for seat in [0, 0, 0] { _ = game.board.request(seat, :fork) }
+  for seat in [1, 1, 0] { _ = game.board.request(seat, :spoon) }
+  expect game.play(0, each(:eat(:spaghetti), :eat(:sorbet), :request(:fork))) fails :in_a_queue
 }
 
 test "nobody moves after the last round" {

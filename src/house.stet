@@ -13,7 +13,7 @@ pub fn choose(view: View) -> Move {
   claim if view.to_move == view.seat { view.refusal(result) is none }
 
   cutlery = view.board.cutlery
-  if cutlery.is_waiting(view.seat) { panic("a diner in a queue has no move to choose") }
+  if cutlery.is_waiting(view.seat) { return :wait }
 
   meals = view.cards.filter(dish => view.refusal(:eat(dish)) is none)
   if meals.max_by(dish => dish.worth) is some(dish) { return :eat(dish) }

@@ -14,7 +14,7 @@ pub fn send(connection: Str, text: Str) -> Text {
 pub fn receive(connection: Str) -> Text { send(connection, "") }
 
 // Seats five people, on connections with their names, and returns the one who moves first.
-fn seat_five(names: [Str]) -> Text {
+pub fn seat_five(names: [Str]) -> Text {
   var texts = names.map(name => send(name, "join {name}\n"))
   for at, name in names { texts[at].add(receive(name)) }
   names[texts.find_where(text => text.contains("Your turn:")) else panic("nobody has the turn")]
@@ -198,7 +198,7 @@ test "silence costs a visitor their connection, but not a player who is waiting 
 test "a player who never moves still hears the results" with scenarios {
   with_server(() => {
     _ = send("ann", "join ann\nstart\n")
-    wait(25m)
+    wait(25m, jumps: 15_000)  // so that the timekeeper misses no tick
     expect receive("ann").contains("Dinner is over.")
   })
 }

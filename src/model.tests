@@ -2,7 +2,7 @@
 // utensil, and finds a jam by trying every order of meals. It calls none of the game's rules.
 import random
 import ./game { Game, Move }
-import ./menu { Utensil }
+import ./menu { Dish, Utensil }
 import ./seat { Seat, all_seats }
 
 data Piece { kind: Utensil, holder: Seat? = none }
@@ -66,6 +66,7 @@ fn Model.play(edit self, seat: Seat, move: Move) -> List<Seat> {
       @line.push((seat, kind))
       @serve()
     }
+    :wait => @pay_holders(seat, @wanted(seat) else panic("the diner isn't in a queue"))
   }
 
   stuck = all_seats.filter(diner => not @can_be_freed(diner))
@@ -84,6 +85,21 @@ fn Model.pay_holders(edit self, seat: Seat, kind: Utensil) {
   }
 }
 
+fn Model.moves(self, seat: Seat, cards: [Dish]) -> List<Move> {
+  if @wanted(seat) is not none { return [:wait] }
+
+  var moves = List<Move>()
+  for kind in Utensil.all {
+    if @count(seat, kind) < kind.copies { moves.push(:request(kind)) }
+  }
+
+  for dish in cards {
+    if Utensil.all.all(kind => @count(seat, kind) >= dish.needs(kind)) { moves.push(:eat(dish)) }
+  }
+
+  moves
+}
+
 fn expect_same(game: Game, model: Model) {
   expect game.board.tokens == model.tokens
   for kind in Utensil.all {
@@ -100,26 +116,10 @@ fn compare_game(seed: Int) -> Int {
   var game = Game.new(edit rng)
   for turn in 0..100 {
     seat = turn % 5
-    if model.wanted(seat) is some(kind) {
-      model.pay_holders(seat, kind)
-      continue
-    }
-
     expect game.to_move() == seat
     expect_same(game, model)
 
-    var moves = List<Move>()
-    for kind in Utensil.all {
-      if model.count(seat, kind) < kind.copies { moves.push(:request(kind)) }
-    }
-
-    for dish in game.view(seat).cards {
-      if Utensil.all.all(kind => model.count(seat, kind) >= dish.needs(kind)) {
-        moves.push(:eat(dish))
-      }
-    }
-
-    move = rng.choice(moves) else panic("a diner has no move")
+    move = rng.choice(model.moves(seat, game.view(seat).cards)) else panic("a diner has no move")
     named: List<Seat> = match game.play(seat, move).outcome {
       :jammed(_, stuck, _) => all_seats.filter(diner => stuck[diner])
       else => []

@@ -10,7 +10,7 @@ import ./wording
 
 const max_line_size = 256
 
-// longer than the slowest dinner, which a guest may spend in a queue
+// longer than the slowest dinner, in which a guest may leave every move to the house
 const seated_idle_timeout = 2h
 
 pub const options: listener.Options = listener.Options {

@@ -19,9 +19,10 @@ fn Hall.undergo(edit self, event: Event) {
 pub fn say(edit hall: Hall, guest: GuestId, line: Str) { hall.undergo(:says(guest, line)) }
 
 fn any_line(edit rng: Rng) -> Text {
-  lines: List<Text> = match rng.below(8) {
+  lines: List<Text> = match rng.below(9) {
     0 => ["look", "look", "menu", "help", "start", "join zed", "join zed oak", "mneu"]
     1 | 2 => Utensil.all.map(utensil => "request {utensil.name}")
+    3 => ["wait"]
     else => Dish.all.map(dish => "eat {dish.name}")
   }
 
@@ -101,6 +102,8 @@ test "nothing that a guest reads depends on the deck or on anyone else's cards" 
     "has left",
     "Dinner is over.",
     "isn't your turn",
+    "you're in a queue",
+    "you aren't in a queue",
     "you already hold every",
     "you have no",
     "Sorry, crab needs",

@@ -1,6 +1,6 @@
 // What players read. Each public text is one or more lines, without the last line's ending.
 import unicode
-import ./board { Wait, jam_fine, starting_tokens }
+import ./board { jam_fine, starting_tokens }
 import ./cutlery { Handover }
 import ./game { Move, Refusal, Report, View, round_count }
 import ./jam { Group }
@@ -82,9 +82,13 @@ pub fn report(move: Report, names: [Text]) -> Text {
         """
       with_handovers(verdict, handovers, names)
     }
+    :waited(utensil, paid) => {
+      amount = if paid.count(is_paid => is_paid) > 1 { "1 each" } else { "1" }
+      ["{name} waits for a {utensil.name}, and pays {amount} to {members(paid, names)}."]
+    }
   }
 
-  (lines + move.waits.map(wait => payment(wait, names))).join("\n")
+  lines.join("\n")
 }
 
 fn with_handovers(take cause: Text, handovers: [Handover], names: [Text]) -> List<Text> {
@@ -94,11 +98,6 @@ fn with_handovers(take cause: Text, handovers: [Handover], names: [Text]) -> Lis
   }
 
   lines
-}
-
-fn payment(wait: Wait, names: [Text]) -> Text {
-  amount = if wait.holders.count(is_holder => is_holder) > 1 { "1 each" } else { "1" }
-  "{names[wait.seat]} waits for a {wait.utensil.name}, and pays {amount} to {members(wait.holders, names)}."
 }
 
 pub fn scene(view: View, names: [Text]) -> Text {
@@ -137,6 +136,7 @@ fn prompt(view: View) -> Text {
   var moves = List<Move>()
   for dish in view.cards { moves.push_unique(:eat(dish)) }
   for utensil in Utensil.all { moves.push(:request(utensil)) }
+  moves.push(:wait)
   moves.retain(move => view.refusal(move) is none)
   "Your turn: {moves.map(command_for).join(" | ")}"
 }
@@ -145,6 +145,7 @@ fn command_for(move: Move) -> Text {
   match move {
     :eat(dish) => "eat {dish.name}"
     :request(utensil) => "request {utensil.name}"
+    :wait => "wait"
   }
 }
 
@@ -153,6 +154,8 @@ pub fn turn_of(name: Str) -> Text { "It's {name}'s turn." }
 pub fn refusal(reason: Refusal) -> Text {
   match reason {
     :not_your_turn => "Sorry, it isn't your turn."
+    :in_a_queue => "Sorry, you're in a queue. Say 'wait' or 'fold'."
+    :not_in_a_queue => "Sorry, you aren't in a queue."
     :holds_every_copy(utensil) => "Sorry, you already hold every {utensil.name}."
     :no_card(dish) => "Sorry, you have no {dish.name} card."
     :not_equipped(dish) => "Sorry, {dish.name} needs {utensils(utensil => dish.needs(utensil))}."

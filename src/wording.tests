@@ -12,7 +12,7 @@ fn standoff() -> Board {
 
 test "a jam names its group and the diner who is fined" {
   var board = standoff()
-  expect report(Report { seat: 1, outcome: board.request(1, :spoon), waits: [] }, diners) == """
+  expect report(Report { seat: 1, outcome: board.request(1, :spoon) }, diners) == """
     Bob asks for a spoon.
     JAM! Ann, Bob and Di can never eat.
     Bob is fined 5, leaves the queue and puts everything down.
@@ -23,11 +23,10 @@ test "a jam names its group and the diner who is fined" {
 
 test "a wait says who was paid" {
   var board = standoff()
-  outcome = board.request(2, :nutcracker)
-  expect report(Report { seat: 2, outcome, waits: [board.wait(3, :nutcracker)] }, diners) == """
-    Cy queues for a nutcracker, in place 3.
-    Di waits for a nutcracker, and pays 1 to Bob.
-    """
+  expect report(Report { seat: 2, outcome: board.request(2, :nutcracker) }, diners)
+    == "Cy queues for a nutcracker, in place 3."
+  expect report(Report { seat: 3, outcome: board.wait(3) }, diners)
+    == "Di waits for a nutcracker, and pays 1 to Bob."
 }
 
 test "a scene has the hands, the queues, the player's cards and their moves" {

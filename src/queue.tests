@@ -1,0 +1,88 @@
+// A turn in a queue, as players meet it on the real main.
+import server/scenarios
+import ./main { receive, seat_five, send, with_server }
+
+const letters: List<Str> = ["A", "B", "C", "D", "E"]
+
+// After this, A and B hold the spoons, and C and then D are queuing for one.
+const opening = "spoon spoon spoon spoon fork"
+
+// Five people, by seat. In all that they read, their names are replaced by A to E.
+type Party { names: List<Text>, turns: Int = 0 }
+
+// A fresh dinner, after these moves.
+fn party_after(moves: Str) -> Party {
+  first = seat_five(["P1", "P2", "P3", "P4", "P5"])
+  var party = Party { names: column(send(first, "look\n"), 0) }
+  party.play(moves)
+  party
+}
+
+// One word from each diner's row of a scene.
+fn column(scene: Str, at: Int) -> List<Text> {
+  rows = scene.lines().filter(line => line.contains(" holds "))
+  rows.map(row => "{row.replace("(you)", "").words().list()[at]}")
+}
+
+fn Party.name(self, letter: Str) -> Text { @names[letters.find(letter) else panic("no such seat")] }
+
+fn Party.lettered(self, take text: Text) -> Text {
+  for seat, name in @names { text = text.replace(name, letters[seat]) }
+  text
+}
+
+fn Party.say(self, letter: Str, line: Str) -> Text { @lettered(send(@name(letter), "{line}\n")) }
+
+fn Party.read(self, letter: Str) -> Text { @lettered(receive(@name(letter))) }
+
+// Makes the next move, and returns what each seat then reads.
+fn Party.move(edit self, line: Str) -> List<Text> {
+  mover = letters[@turns % 5]
+  reply = @say(mover, line)
+  expect reply.starts_with("{mover} ")
+  @turns += 1
+  letters.map(letter => if letter == mover { reply } else { @read(letter) })
+}
+
+fn Party.play(edit self, moves: Str) {
+  for move in moves.words() { _ = @move(move) }
+}
+
+fn Party.tokens(self) -> Text { column(@say("E", "look"), 1).join(" ") }
+
+fn expect_all_read(told: [Text], lines: [Str]) {
+  for text in told { expect text.starts_with("{lines.join("\n")}\n") }
+}
+
+test "a diner in a queue has a turn, and pays only on saying wait" with scenarios {
+  with_server(() => {
+    var party = party_after("{opening} fork")
+    told = party.move("nutcracker")
+    expect party.tokens() == "20 20 20 20 20"
+    expect told[2].contains("--- Round 2 of 20 ---")
+    expect told[2].contains("\nYour turn: wait")
+    for seat in [0, 1, 3, 4] {
+      expect told[seat] == "B takes a nutcracker.\nIt's C's turn.\n"
+    }
+
+    waited = party.move("wait")
+    expect_all_read(waited, ["C waits for a spoon, and pays 1 each to A and B."])
+    expect waited[0].ends_with("\nIt's D's turn.\n")
+    expect party.tokens() == "21 21 18 20 20"
+  })
+}
+
+test "a jam is judged by meals alone, and those still queuing then have their turns"
+    with scenarios {
+  with_server(() => {
+    var party = party_after("spoon spoon nutcracker nutcracker spoon nutcracker nutcracker spoon")
+    told = party.move("spoon")
+    expect_all_read(told, [
+      "D asks for a spoon.",
+      "JAM! A, B, C, D and E can never eat.",
+      "D is fined 5, leaves the queue and puts everything down.",
+      "A is next in the queue, and gets a nutcracker.",
+    ])
+    expect told[4].contains("\nYour turn: wait")
+  })
+}
