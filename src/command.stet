@@ -28,6 +28,7 @@ pub fn parse(line: [u8]) -> Command fails Mistake {
     ["eat", ..] => fail Mistake { advice: "say 'eat DISH', with the dish on one of your cards" }
     [word] if Utensil.from_name(word) is some(utensil) => :play(:request(utensil))
     ["wait"] => :play(:wait)
+    ["fold"] => :play(:fold)
     ["start"] => :start
     ["look"] => :look
     ["menu"] => :menu
@@ -51,6 +52,7 @@ expect parse("request\tspoon") == :play(:request(:spoon))
 expect parse("spoon") == :play(:request(:spoon))
 expect parse("eat crab") == :play(:eat(:crab))
 expect parse("Wait") == :play(:wait)
+expect parse("fold") == :play(:fold)
 expect parse([0xff]) fails _
 expect parse("join {"a".repeat(16)}") is :join(_, _)
 expect parse("join {"a".repeat(17)}") fails _

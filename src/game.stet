@@ -18,7 +18,7 @@ pub type Game {
   rng: Rng,                    // decides where an eaten card goes in the deck
 }
 
-pub type Move = request(Utensil) | eat(Dish) | wait
+pub type Move = request(Utensil) | eat(Dish) | wait | fold
 
 pub type Refusal =
   | not_your_turn
@@ -77,14 +77,14 @@ pub fn View.refusal(self, move: Move) -> Refusal? {
   is_queuing = @board.cutlery.is_waiting(@seat)
   match move {
     :request(_) | :eat(_) if is_queuing => :in_a_queue
-    :wait if not is_queuing => :not_in_a_queue
+    :wait | :fold if not is_queuing => :not_in_a_queue
     :request(utensil) => {
       held = @board.cutlery.supply(utensil).held[@seat]
       if held == utensil.copies { :holds_every_copy(utensil) } else { none }
     }
     :eat(dish) if not @cards.has(dish) => :no_card(dish)
     :eat(dish) if not @board.cutlery.is_equipped(@seat, dish) => :not_equipped(dish)
-    :eat(_) | :wait => none
+    :eat(_) | :wait | :fold => none
   }
 }
 
@@ -98,7 +98,7 @@ pub fn Game.play(edit self, seat: Seat, move: Move) -> Report fails Refusal {
       :eat(dish) => not was_queuing and (old @cards)[seat].has(dish) and every utensil: Utensil {
         (old @board).cutlery.supply(utensil).held[seat] >= dish.needs(utensil)
       }
-      :wait => was_queuing
+      :wait | :fold => was_queuing
     })
 
   claim if fails { identical(self, old self) }
@@ -141,6 +141,7 @@ pub fn Game.play(edit self, seat: Seat, move: Move) -> Report fails Refusal {
       @board.eat(seat, dish)
     }
     :wait => @board.wait(seat)
+    :fold => @board.fold(seat)
   }
 
   @turns_taken += 1
@@ -153,6 +154,7 @@ spec fn is_outcome_of(move: Move, outcome: Outcome, before: Board, seat: Seat) -
       and answers(outcome, utensil, jam_after(before.cutlery, seat, utensil))
     :eat(dish) => outcome is :ate(eaten, _) and eaten == dish
     :wait => outcome is :waited(_, _)
+    :fold => outcome is :folded(_)
   }
 }
 

@@ -67,6 +67,7 @@ fn Model.play(edit self, seat: Seat, move: Move) -> List<Seat> {
       @serve()
     }
     :wait => @pay_holders(seat, @wanted(seat) else panic("the diner isn't in a queue"))
+    :fold => @put_down(seat)
   }
 
   stuck = all_seats.filter(diner => not @can_be_freed(diner))
@@ -86,7 +87,7 @@ fn Model.pay_holders(edit self, seat: Seat, kind: Utensil) {
 }
 
 fn Model.moves(self, seat: Seat, cards: [Dish]) -> List<Move> {
-  if @wanted(seat) is not none { return [:wait] }
+  if @wanted(seat) is not none { return [:wait, :fold] }
 
   var moves = List<Move>()
   for kind in Utensil.all {

@@ -50,6 +50,11 @@ fn Party.play(edit self, moves: Str) {
 
 fn Party.tokens(self) -> Text { column(@say("E", "look"), 1).join(" ") }
 
+fn Party.cards(self, letter: Str) -> List<Text> {
+  scene = @say(letter, "look")
+  scene.lines().filter_map(line => "{(try line.strip_prefix("Your card: ")).cut(' ').0}")
+}
+
 fn expect_all_read(told: [Text], lines: [Str]) {
   for text in told { expect text.starts_with("{lines.join("\n")}\n") }
 }
@@ -69,6 +74,23 @@ test "a diner in a queue has a turn, and pays only on saying wait" with scenario
     expect_all_read(waited, ["C waits for a spoon, and pays 1 each to A and B."])
     expect waited[0].ends_with("\nIt's D's turn.\n")
     expect party.tokens() == "21 21 18 20 20"
+  })
+}
+
+test "a fold costs nothing, and those behind move up" with scenarios {
+  with_server(() => {
+    var party = party_after("")
+    dealt = party.cards("C")
+    party.play("{opening} fork nutcracker")
+    told = party.move("fold")
+    expect_all_read(told, ["C folds, leaves the queue and puts everything down."])
+    expect not told.any(text => text.contains("is next in the queue") or text.contains("changes"))
+    expect told[3].contains("\nQueue for a spoon: D\n")
+
+    party.play("wait fork nutcracker fork")
+    expect_all_read(party.move("spoon"), ["C queues for a spoon, in place 2."])
+    expect party.tokens() == "21 21 20 18 20"
+    expect party.cards("C") == dealt
   })
 }
 

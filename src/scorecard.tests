@@ -55,7 +55,7 @@ fn Scorecard.read(edit self, text: Str) {
 }
 
 fn Scorecard.record(edit self, words: [Str]) {
-  if words is [name, "takes" | "queues" | "asks" | "eats" | "waits", ..] {
+  if words is [name, "takes" | "queues" | "asks" | "eats" | "waits" | "folds", ..] {
     expect name == @to_move()
     @turns += 1
   }
@@ -68,6 +68,7 @@ fn Scorecard.record(edit self, words: [Str]) {
       expect @queue(kind).size == number(place)
     }
     [name, "eats", _, "earns", worth, ..] => @put_down(name, number(worth))
+    [name, "folds", ..] => @put_down(name, 0)
     [name, "is", "fined", fine, ..] => @put_down(name, -number(fine))
     [name, "is", "next", "in", "the", "queue", "gets", "a", kind] => {
       expect @queue(kind)[0] == name

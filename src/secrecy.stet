@@ -66,7 +66,8 @@ pub fn refusal_keeps_secrets(
   move: Move,
   now: MonotonicTime,
 ) -> ProofOnly<Bool> fails nothing {
-  proved require look_alike(one, other, reader) and (mover == reader or move is :request(_) | :wait)
+  proved require look_alike(one, other, reader)
+    and (mover == reader or move is :request(_) | :wait | :fold)
 
   claim result
 

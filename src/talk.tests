@@ -22,7 +22,7 @@ fn any_line(edit rng: Rng) -> Text {
   lines: List<Text> = match rng.below(9) {
     0 => ["look", "look", "menu", "help", "start", "join zed", "join zed oak", "mneu"]
     1 | 2 => Utensil.all.map(utensil => "request {utensil.name}")
-    3 => ["wait"]
+    3 => ["wait", "fold"]
     else => Dish.all.map(dish => "eat {dish.name}")
   }
 
@@ -96,6 +96,7 @@ test "nothing that a guest reads depends on the deck or on anyone else's cards" 
     "JAM!",
     " gets a ",
     " and pays ",
+    " folds, ",
     "'s turn.",
     "Your turn:",
     "lost in thought",

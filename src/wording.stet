@@ -86,6 +86,9 @@ pub fn report(move: Report, names: [Text]) -> Text {
       amount = if paid.count(is_paid => is_paid) > 1 { "1 each" } else { "1" }
       ["{name} waits for a {utensil.name}, and pays {amount} to {members(paid, names)}."]
     }
+    :folded(handovers) => {
+      with_handovers("{name} folds, leaves the queue and puts everything down.", handovers, names)
+    }
   }
 
   lines.join("\n")
@@ -136,7 +139,7 @@ fn prompt(view: View) -> Text {
   var moves = List<Move>()
   for dish in view.cards { moves.push_unique(:eat(dish)) }
   for utensil in Utensil.all { moves.push(:request(utensil)) }
-  moves.push(:wait)
+  moves.append([:wait, :fold])
   moves.retain(move => view.refusal(move) is none)
   "Your turn: {moves.map(command_for).join(" | ")}"
 }
@@ -146,6 +149,7 @@ fn command_for(move: Move) -> Text {
     :eat(dish) => "eat {dish.name}"
     :request(utensil) => "request {utensil.name}"
     :wait => "wait"
+    :fold => "fold"
   }
 }
 
