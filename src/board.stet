@@ -23,7 +23,7 @@ pub type Outcome =
   | jammed(utensil: Utensil, stuck: Group, handovers: List<Handover>)
   | ate(dish: Dish, handovers: List<Handover>)
   | waited(utensil: Utensil, paid: Group)
-  | folded(handovers: List<Handover>)
+  | folded(changed_a_card: Bool, handovers: List<Handover>)  // Which card is a secret.
 
 // The outcome says exactly what the diner's move did to the cutlery.
 pub spec fn describes(outcome: Outcome, before: Cutlery, after: Cutlery, seat: Seat) -> Bool {
@@ -37,7 +37,7 @@ pub spec fn describes(outcome: Outcome, before: Cutlery, after: Cutlery, seat: S
       and before.supply(utensil).queue.has(seat)
       and are_other_holders(paid, before, seat, utensil)
     // A jam or a fold undoes the request, and then leaves the cutlery just as a meal would.
-    :jammed(_, _, handovers) | :ate(_, handovers) | :folded(handovers) => handovers
+    :jammed(_, _, handovers) | :ate(_, handovers) | :folded(_, handovers) => handovers
         == handovers_due(before, seat)
       and every utensil: Utensil {
         is_given_up(before.supply(utensil), after.supply(utensil), seat)
@@ -51,14 +51,14 @@ pub spec fn answers(outcome: Outcome, requested: Utensil, would_be_stuck: Group)
     :took(utensil) | :queued(utensil, _) => utensil == requested and would_be_stuck == nobody
     :jammed(utensil, stuck, _) =>
       utensil == requested and stuck == would_be_stuck and stuck != nobody
-    :ate(_, _) | :waited(_, _) | :folded(_) => false
+    :ate(_, _) | :waited(_, _) | :folded(_, _) => false
   }
 }
 
 // The tokens that a move brings into play, or takes out of it.
 pub spec fn reward(outcome: Outcome) -> Int {
   match outcome {
-    :took(_) | :queued(_, _) | :waited(_, _) | :folded(_) => 0
+    :took(_) | :queued(_, _) | :waited(_, _) | :folded(_, _) => 0
     :jammed(_, _, _) => -jam_fine
     :ate(dish, _) => dish.worth
   }
@@ -148,12 +148,12 @@ pub fn Board.eat(edit self, seat: Seat, dish: Dish) -> Outcome {
   :ate(dish, @give_up_all(seat))
 }
 
-pub fn Board.fold(edit self, seat: Seat) -> Outcome {
-  claim result is :folded(_)
+pub fn Board.fold(edit self, seat: Seat, changed_a_card: Bool) -> Outcome {
+  claim result is :folded(changed, _) and changed == changed_a_card
   claim describes(result, old @cutlery, @cutlery, seat)
   claim @tokens == old @tokens
 
-  :folded(@give_up_all(seat))
+  :folded(changed_a_card, @give_up_all(seat))
 }
 
 fn Board.give_up_all(edit self, seat: Seat) -> List<Handover> {

@@ -28,7 +28,11 @@ pub fn parse(line: [u8]) -> Command fails Mistake {
     ["eat", ..] => fail Mistake { advice: "say 'eat DISH', with the dish on one of your cards" }
     [word] if Utensil.from_name(word) is some(utensil) => :play(:request(utensil))
     ["wait"] => :play(:wait)
-    ["fold"] => :play(:fold)
+    ["fold"] => :play(:fold(none))
+    ["fold", word] if Dish.from_name(word) is some(dish) => :play(:fold(dish))
+    ["fold", ..] => fail Mistake {
+      advice: "say 'fold', or 'fold DISH' with the dish on one of your cards",
+    }
     ["start"] => :start
     ["look"] => :look
     ["menu"] => :menu
@@ -52,7 +56,8 @@ expect parse("request\tspoon") == :play(:request(:spoon))
 expect parse("spoon") == :play(:request(:spoon))
 expect parse("eat crab") == :play(:eat(:crab))
 expect parse("Wait") == :play(:wait)
-expect parse("fold") == :play(:fold)
+expect parse("fold") == :play(:fold(none))
+expect parse("FOLD Crab") == :play(:fold(:crab))
 expect parse([0xff]) fails _
 expect parse("join {"a".repeat(16)}") is :join(_, _)
 expect parse("join {"a".repeat(17)}") fails _
@@ -64,5 +69,7 @@ expect parse(
 expect parse(each("join a! oak", "join ann o\u{1b}k", "join ann é")) fails _
 
 test "no line makes the parser panic" (rest: List<u8>) {
-  _ = parse(concat([each("", "join ", "join ann ", "eat ").bytes, rest])) catch _ { return }
+  _ = parse(concat([each("", "join ", "join ann ", "eat ", "fold ").bytes, rest])) catch _ {
+    return
+  }
 }

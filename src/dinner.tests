@@ -17,6 +17,10 @@ pub fn redeal_around(edit dinner: Dinner, guest: GuestId, edit rng: Rng) {
 
 pub fn deal_of(dinner: Dinner) -> Text { "{all_seats.map(seat => dinner.game.view(seat).cards)}" }
 
+pub fn first_card(dinner: Dinner, guest: GuestId) -> Dish {
+  dinner.game.view(dinner.seat_of(guest)).cards[0]
+}
+
 pub fn guest_to_move(dinner: Dinner) -> GuestId? { dinner.diners[try dinner.game.to_move()].guest }
 
 // Leaves the dinner as a bug might, so that the next move panics.

@@ -15,10 +15,10 @@ pub type Game {
   turns_taken: Size = 0,
   cards: [Cards; seat_count],  // Other modules can only see these through `view`.
   deck: List<Dish>,            // The first is on top.
-  rng: Rng,                    // decides where an eaten card goes in the deck
+  rng: Rng,                    // decides where a used card goes in the deck
 }
 
-pub type Move = request(Utensil) | eat(Dish) | wait | fold
+pub type Move = request(Utensil) | eat(Dish) | wait | fold(given_up: Dish?)
 
 pub type Refusal =
   | not_your_turn
@@ -77,14 +77,14 @@ pub fn View.refusal(self, move: Move) -> Refusal? {
   is_queuing = @board.cutlery.is_waiting(@seat)
   match move {
     :request(_) | :eat(_) if is_queuing => :in_a_queue
-    :wait | :fold if not is_queuing => :not_in_a_queue
+    :wait | :fold(_) if not is_queuing => :not_in_a_queue
     :request(utensil) => {
       held = @board.cutlery.supply(utensil).held[@seat]
       if held == utensil.copies { :holds_every_copy(utensil) } else { none }
     }
-    :eat(dish) if not @cards.has(dish) => :no_card(dish)
+    :eat(dish) | :fold(some(dish)) if not @cards.has(dish) => :no_card(dish)
     :eat(dish) if not @board.cutlery.is_equipped(@seat, dish) => :not_equipped(dish)
-    :eat(_) | :wait | :fold => none
+    :eat(_) | :wait | :fold(_) => none
   }
 }
 
@@ -98,7 +98,8 @@ pub fn Game.play(edit self, seat: Seat, move: Move) -> Report fails Refusal {
       :eat(dish) => not was_queuing and (old @cards)[seat].has(dish) and every utensil: Utensil {
         (old @board).cutlery.supply(utensil).held[seat] >= dish.needs(utensil)
       }
-      :wait | :fold => was_queuing
+      :wait | :fold(none) => was_queuing
+      :fold(some(dish)) => was_queuing and (old @cards)[seat].has(dish)
     })
 
   claim if fails { identical(self, old self) }
@@ -124,8 +125,8 @@ pub fn Game.play(edit self, seat: Seat, move: Move) -> Report fails Refusal {
     @board.tokens.sum() == (old @board).tokens.sum() + reward(result.outcome)
   }
 
-  // A meal uses up the diner's card for that dish. Nobody else's hand changes.
-  claim if succeeds and move is :eat(dish) {
+  // A card that's eaten or given up is replaced. Nobody else's hand changes.
+  claim if succeeds and move is :eat(dish) | :fold(some(dish)) {
     is_card_replaced(old self, self, seat, dish)
   } else {
     @cards == old @cards and @deck == old @deck
@@ -141,7 +142,10 @@ pub fn Game.play(edit self, seat: Seat, move: Move) -> Report fails Refusal {
       @board.eat(seat, dish)
     }
     :wait => @board.wait(seat)
-    :fold => @board.fold(seat)
+    :fold(given_up) => {
+      if given_up is some(dish) { @replace_card(seat, dish) }
+      @board.fold(seat, changed_a_card: given_up is not none)
+    }
   }
 
   @turns_taken += 1
@@ -154,7 +158,7 @@ spec fn is_outcome_of(move: Move, outcome: Outcome, before: Board, seat: Seat) -
       and answers(outcome, utensil, jam_after(before.cutlery, seat, utensil))
     :eat(dish) => outcome is :ate(eaten, _) and eaten == dish
     :wait => outcome is :waited(_, _)
-    :fold => outcome is :folded(_)
+    :fold(given_up) => outcome is :folded(changed, _) and changed == (given_up is not none)
   }
 }
 
@@ -166,12 +170,12 @@ spec fn is_card_replaced(before: Game, after: Game, seat: Seat, dish: Dish) -> B
     and every other in 0..seat_count { other == seat or after.cards[other] == before.cards[other] }
 }
 
-// The eaten card is shuffled back into the deck, which therefore never runs out. If it went
+// The old card is shuffled back into the deck, which therefore never runs out. If it went
 // underneath, anyone who had watched the meals would know who drew it.
 fn Game.replace_card(edit self, seat: Seat, dish: Dish) {
   claim is_card_replaced(old self, self, seat, dish)
 
-  at = @cards[seat].find(dish) else panic("a diner ate without the card")
+  at = @cards[seat].find(dish) else panic("the diner doesn't have the card")
   @deck.push(dish)
   @cards[seat][at] = @deck.remove(0)
   if not @deck.is_empty() { @deck.swap(@rng.below(@deck.size), @deck.size - 1) }

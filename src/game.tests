@@ -73,6 +73,16 @@ test "an eaten card is replaced from the top of the deck, and goes back into it"
   expect game.deck == [:trifle, :lobster] or game.deck == [:lobster, :trifle]
 }
 
+test "a card that's given up is replaced as an eaten one is, and earns nothing" {
+  var game = rigged()
+  game.request_each([:spoon, :spoon, :spoon, :fork, :fork, :fork, :nutcracker])
+  expect game.play(2, :fold(:crab)) fails :no_card(:crab)
+  expect game.play(2, :fold(:lobster)).outcome == :folded(true, [])
+  expect game.view(2).cards == [:spaghetti, :crab]
+  expect game.deck == [:trifle, :lobster] or game.deck == [:lobster, :trifle]
+  expect game.board.tokens == [20; 5]
+}
+
 test "diners in a queue have their turns, and pay when they wait" {
   var game = rigged()
   game.request_each([:nutcracker, :nutcracker, :nutcracker, :nutcracker, :fork, :fork, :fork])

@@ -67,7 +67,7 @@ fn Model.play(edit self, seat: Seat, move: Move) -> List<Seat> {
       @serve()
     }
     :wait => @pay_holders(seat, @wanted(seat) else panic("the diner isn't in a queue"))
-    :fold => @put_down(seat)
+    :fold(_) => @put_down(seat)
   }
 
   stuck = all_seats.filter(diner => not @can_be_freed(diner))
@@ -87,7 +87,9 @@ fn Model.pay_holders(edit self, seat: Seat, kind: Utensil) {
 }
 
 fn Model.moves(self, seat: Seat, cards: [Dish]) -> List<Move> {
-  if @wanted(seat) is not none { return [:wait, :fold] }
+  if @wanted(seat) is not none {
+    return cards.map(dish => Move.fold(dish)) + [:fold(none), :wait]
+  }
 
   var moves = List<Move>()
   for kind in Utensil.all {

@@ -1,6 +1,7 @@
 // A turn in a queue, as players meet it on the real main.
 import server/scenarios
 import ./main { receive, seat_five, send, with_server }
+import ./menu { Dish }
 
 const letters: List<Str> = ["A", "B", "C", "D", "E"]
 
@@ -55,6 +56,11 @@ fn Party.cards(self, letter: Str) -> List<Text> {
   scene.lines().filter_map(line => "{(try line.strip_prefix("Your card: ")).cut(' ').0}")
 }
 
+fn Party.missing_card(self, letter: Str) -> Text {
+  cards = @cards(letter)
+  Dish.all.filter(dish => not cards.has(dish.name))[0].name
+}
+
 fn expect_all_read(told: [Text], lines: [Str]) {
   for text in told { expect text.starts_with("{lines.join("\n")}\n") }
 }
@@ -65,7 +71,7 @@ test "a diner in a queue has a turn, and pays only on saying wait" with scenario
     told = party.move("nutcracker")
     expect party.tokens() == "20 20 20 20 20"
     expect told[2].contains("--- Round 2 of 20 ---")
-    expect told[2].contains("\nYour turn: wait")
+    expect told[2].contains("\nYour turn: wait | fold | fold ")
     for seat in [0, 1, 3, 4] {
       expect told[seat] == "B takes a nutcracker.\nIt's C's turn.\n"
     }
@@ -94,6 +100,59 @@ test "a fold costs nothing, and those behind move up" with scenarios {
   })
 }
 
+test "a fold changes a card in secret, and passes on what was held" with scenarios {
+  with_server(() => {
+    var party = party_after("spoon spoon fork fork nutcracker spoon fork spoon spoon nutcracker")
+    dealt = party.cards("A")
+    told = party.move("fold {dealt[0]}")
+    expect_all_read(told, [
+      "A folds, leaves the queue and puts everything down.",
+      "A changes a card.",
+      "C is next in the queue, and gets a spoon.",
+    ])
+
+    // B goes on to read their own cards.
+    for text in told { expect not text.cut_text("Your card:").0.contains(dealt[0]) }
+    expect column(told[1], 4)[0] == "nothing"
+    expect party.cards("A")[1] == dealt[1]
+    expect party.tokens() == "20 20 20 20 20"
+
+    prompt = party.move("nutcracker")[2].cut_text("Your turn: ").1 else panic("it isn't C's turn")
+    expect prompt.ends_with("request fork | request spoon | request nutcracker\n")
+  })
+}
+
+test "the first refusal that applies is given to the mover alone, and costs no turn"
+    with scenarios {
+  with_server(() => {
+    var party = party_after(opening)
+    for line in ["wait", "fold", "fold {party.cards("A")[0]}", "fold {party.missing_card("A")}"] {
+      expect party.say("A", line) == "Sorry, you aren't in a queue.\n"
+      for letter in ["B", "C"] {
+        expect party.say(letter, line) == "Sorry, it isn't your turn.\n"
+      }
+    }
+
+    expect party.say("C", "fork") == "Sorry, it isn't your turn.\n"
+    for letter in letters { expect party.read(letter) == "" }
+
+    party.play("fork nutcracker")
+    for line in ["fork", "eat sorbet"] {
+      expect party.say("C", line) == "Sorry, you're in a queue. Say 'wait' or 'fold'.\n"
+    }
+
+    advice = "Sorry, say 'fold', or 'fold DISH' with the dish on one of your cards.\n"
+    for line in ["fold spoon", "fold crab crab"] {
+      for letter in ["A", "C"] { expect party.say(letter, line) == advice }
+    }
+
+    missing = party.missing_card("C")
+    expect party.say("C", "fold {missing}") == "Sorry, you have no {missing} card.\n"
+    for letter in letters { expect party.read(letter) == "" }
+    expect party.say("A", "look").ends_with("It's C's turn.\n")
+  })
+}
+
 test "a jam is judged by meals alone, and those still queuing then have their turns"
     with scenarios {
   with_server(() => {
@@ -105,6 +164,6 @@ test "a jam is judged by meals alone, and those still queuing then have their tu
       "D is fined 5, leaves the queue and puts everything down.",
       "A is next in the queue, and gets a nutcracker.",
     ])
-    expect told[4].contains("\nYour turn: wait")
+    expect told[4].contains("\nYour turn: wait | fold | fold ")
   })
 }

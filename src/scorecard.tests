@@ -166,7 +166,7 @@ test "what players are told adds up to the tables and the winners that they're s
     }
 
     for kind in kinds { expect transcript.contains("gets a {kind}") }
-    for words in ["JAM!", " eats ", "pays 1 each", "Queue for a"] {
+    for words in ["JAM!", " eats ", "pays 1 each", " folds, ", "changes a card", "Queue for a"] {
       expect transcript.contains(words)
     }
   })

@@ -67,7 +67,7 @@ pub fn refusal_keeps_secrets(
   now: MonotonicTime,
 ) -> ProofOnly<Bool> fails nothing {
   proved require look_alike(one, other, reader)
-    and (mover == reader or move is :request(_) | :wait | :fold)
+    and (mover == reader or move is :request(_) | :wait | :fold(none))
 
   claim result
 

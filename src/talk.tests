@@ -1,7 +1,7 @@
 // Plays dinners in two worlds, which differ only in the cards that one reader can't see. This takes
 // up where the proofs in secrecy.stet stop: commands, refusals' words, delivery and the clock.
 import random { Rng }
-import ./dinner { guest_to_move }
+import ./dinner { first_card, guest_to_move }
 import ./hall { dinner_of, empty_hall, twin_of }
 import ./menu { Dish, Utensil }
 
@@ -19,10 +19,11 @@ fn Hall.undergo(edit self, event: Event) {
 pub fn say(edit hall: Hall, guest: GuestId, line: Str) { hall.undergo(:says(guest, line)) }
 
 fn any_line(edit rng: Rng) -> Text {
-  lines: List<Text> = match rng.below(9) {
+  lines: List<Text> = match rng.below(11) {
     0 => ["look", "look", "menu", "help", "start", "join zed", "join zed oak", "mneu"]
     1 | 2 => Utensil.all.map(utensil => "request {utensil.name}")
     3 => ["wait", "fold"]
+    4 | 5 => Dish.all.map(dish => "fold {dish.name}")
     else => Dish.all.map(dish => "eat {dish.name}")
   }
 
@@ -32,10 +33,20 @@ fn any_line(edit rng: Rng) -> Text {
 // Whether the event is someone else's move that their cards have a say in.
 fn depends_on_cards(event: Event, reader: GuestId, to_move: GuestId?) -> Bool {
   match event {
-    :says(guest, line) => guest != reader and guest == to_move and line.starts_with("eat ")
+    :says(guest, line) => guest != reader
+      and guest == to_move
+      and (line.starts_with("eat ") or line.starts_with("fold "))
     :leaves(_) => false
     :clock_ticks => to_move != reader
   }
+}
+
+// Someone else who gives up a card gives up one that they have in the twin.
+fn counterpart(event: Event, twin: Hall, reader: GuestId) -> Event {
+  :says(guest, line) = event else return event
+  if guest == reader or not line.starts_with("fold ") { return event }
+  dinner = dinner_of(twin, guest) else panic("the guest isn't dining")
+  :says(guest, "fold {first_card(dinner, guest).name}")
 }
 
 // Returns all that the reader was told in both worlds.
@@ -63,12 +74,12 @@ fn compare_worlds(seed: Int, party_size: Size) -> Text {
 
     expect hall.overdue_dinners() == twin.overdue_dinners()
     hall.undergo(event)
-    twin.undergo(event)
+    twin.undergo(counterpart(event, twin, reader))
 
     told = hall.take_outbox(reader).text
     twin_told = twin.take_outbox(reader).text
 
-    // With other cards, a diner may be refused a meal, or the house may choose another move.
+    // With other cards, a diner may be refused a dish, or the house may choose another move.
     if depends_on_cards(event, reader, to_move) and move_in(told) != move_in(twin_told) { continue }
     expect told == twin_told
     compared.add(told)
@@ -77,9 +88,10 @@ fn compare_worlds(seed: Int, party_size: Size) -> Text {
   compared
 }
 
-// The dish or utensil of the move that was reported, if there was one.
+// The dish or utensil of the move that was reported, or "fold", if there was one.
 fn move_in(told: Str) -> Text {
   line = told.lines().first_where(each => not each.contains("lost in thought")) else return ""
+  if line.contains(" folds, ") { return "fold" }
   named = Dish.all.map(dish => dish.name) + Utensil.all.map(utensil => utensil.name)
   named.first_where(name => line.contains(name)) else ""
 }
@@ -97,6 +109,8 @@ test "nothing that a guest reads depends on the deck or on anyone else's cards" 
     " gets a ",
     " and pays ",
     " folds, ",
+    "P0 changes a card.",
+    "P1 changes a card.",
     "'s turn.",
     "Your turn:",
     "lost in thought",

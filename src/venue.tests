@@ -139,7 +139,7 @@ test "someone with no seat is pointed to the table where they last had one" with
     to_oak = "Sorry, you have no seat. Say 'join NAME oak' first.\n"
     _ = enter("ann", "join ann oak\nstart")
     _ = sit_out_dinner("ann")
-    for line in ["fork", "look", "start"] {
+    for line in ["wait", "fold", "fold crab", "fork", "look", "start"] {
       expect send("ann", "{line}\n") == to_oak
       expect enter("new {line}", line) == to_open
     }
@@ -151,7 +151,7 @@ test "someone with no seat is pointed to the table where they last had one" with
 
     _ = send("ann", "join ann\nstart\n")
     _ = sit_out_dinner("ann")
-    expect send("ann", "fork\n") == to_open
+    for line in ["fold", "fork"] { expect send("ann", "{line}\n") == to_open }
   })
 }
 

@@ -86,8 +86,10 @@ pub fn report(move: Report, names: [Text]) -> Text {
       amount = if paid.count(is_paid => is_paid) > 1 { "1 each" } else { "1" }
       ["{name} waits for a {utensil.name}, and pays {amount} to {members(paid, names)}."]
     }
-    :folded(handovers) => {
-      with_handovers("{name} folds, leaves the queue and puts everything down.", handovers, names)
+    :folded(changed_a_card, handovers) => {
+      var cause = "{name} folds, leaves the queue and puts everything down."
+      if changed_a_card { cause.add("\n{name} changes a card.") }
+      with_handovers(cause, handovers, names)
     }
   }
 
@@ -139,7 +141,8 @@ fn prompt(view: View) -> Text {
   var moves = List<Move>()
   for dish in view.cards { moves.push_unique(:eat(dish)) }
   for utensil in Utensil.all { moves.push(:request(utensil)) }
-  moves.append([:wait, :fold])
+  moves.append([:wait, :fold(none)])
+  for dish in view.cards { moves.push_unique(:fold(dish)) }
   moves.retain(move => view.refusal(move) is none)
   "Your turn: {moves.map(command_for).join(" | ")}"
 }
@@ -149,7 +152,8 @@ fn command_for(move: Move) -> Text {
     :eat(dish) => "eat {dish.name}"
     :request(utensil) => "request {utensil.name}"
     :wait => "wait"
-    :fold => "fold"
+    :fold(none) => "fold"
+    :fold(some(dish)) => "fold {dish.name}"
   }
 }
 

@@ -73,3 +73,10 @@ test "a scene offers a meal for either card, and no move on someone else's turn"
   expect scene(view, diners).ends_with("\nYour turn: eat lobster | request fork | request spoon")
   expect scene(View { ..view, to_move: 2 }, diners).ends_with(", and earns 5\nIt's Cy's turn.")
 }
+
+test "a prompt in a queue has the cards in order, and a pair once" {
+  view = View { seat: 0, cards: [:crab, :trifle], board: standoff(), round: 4, to_move: 0 }
+  expect prompt(view) == "Your turn: wait | fold | fold crab | fold trifle"
+  expect prompt(View { ..view, cards: [:sorbet, :sorbet] })
+    == "Your turn: wait | fold | fold sorbet"
+}
