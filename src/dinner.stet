@@ -8,6 +8,7 @@ import ./seat { Seat, all_seats, seat_count }
 import ./wording
 
 pub const turn_time = 60s
+pub const queue_turn_time = 20s
 pub const house_pause = 1s  // so that people can follow the house's moves
 
 // Stands for one connection.
@@ -155,9 +156,12 @@ fn Dinner.what_follows(self, reader: Seat) -> Text? {
   }
 }
 
-fn Dinner.start_clock(edit self, now: MonotonicTime) {
-  is_guests_turn = @game.to_move() is some(seat) and @diners[seat].guest is not none
-  @deadline = now + if is_guests_turn { turn_time } else { house_pause }
+fn Dinner.start_clock(edit self, now: MonotonicTime) { @deadline = now + @time_for_turn() }
+
+fn Dinner.time_for_turn(self) -> Duration {
+  seat = @game.to_move() else return house_pause
+  if @diners[seat].guest is none { return house_pause }
+  if @game.board.cutlery.is_waiting(seat) { queue_turn_time } else { turn_time }
 }
 
 fn Dinner.tell_each(self, text_for: fn(Seat) -> Text) -> List<Message> {

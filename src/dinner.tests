@@ -1,4 +1,4 @@
-import ./menu { Dish }
+import ./menu { Dish, Utensil }
 
 // Each guest's id is the position of their name.
 fn dinner_for(names: [Str], seed: Int, now: MonotonicTime) -> Dinner {
@@ -58,6 +58,38 @@ test "a guest has a minute to move, which a refused move doesn't extend" {
   expect dinner.play_if_overdue(start + 60s)[0].text.contains("is lost in thought")
   expect dinner.game.to_move() == 1
   expect dinner.play_if_overdue(start + 119s) == []
+}
+
+// It's the turn of seat 2, which is queuing for a spoon ahead of seat 3.
+fn table_with_queue(now: MonotonicTime) -> Dinner {
+  var dinner = full_table(now)
+  for turn, utensil in [Utensil.spoon, :spoon, :spoon, :spoon, :fork, :fork, :nutcracker] {
+    _ = dinner.play(dinner.guest_at(turn % 5), :request(utensil), now)
+  }
+
+  dinner
+}
+
+test "a turn in a queue lasts 20 seconds, which a refused move doesn't extend" {
+  start = Clock.monotonic()
+  var dinner = table_with_queue(start)
+  expect dinner.play(dinner.guest_at(2), :request(:fork), start + 10s) fails :in_a_queue
+
+  // The third of these turns isn't in a queue.
+  for due in [20s, 40s, 100s] {
+    expect dinner.play_if_overdue(start + due - 1ms) == []
+    expect dinner.play_if_overdue(start + due)[0].text.contains("is lost in thought")
+  }
+}
+
+test "the house takes a second over a turn in a queue too" {
+  start = Clock.monotonic()
+  var dinner = table_with_queue(start)
+  for seat in [2, 3] { _ = dinner.leave(dinner.guest_at(seat), start) }
+  for (seat, due) in [(2, 1s), (3, 2s)] {
+    expect dinner.play_if_overdue(start + due - 1ms) == []
+    expect dinner.play_if_overdue(start + due)[0].text.starts_with("{dinner.names()[seat]} waits")
+  }
 }
 
 test "the house soon moves for a guest who leaves, and nobody else's time changes" {

@@ -272,7 +272,7 @@ test "earlier silence costs no seat at dinner, and leaves just ten minutes after
     _ = send("Ann", "join ann\n")
     wait(each(0s, 2h - 5s))
 
-    // Nobody makes a move, so a party of five has the slowest dinner that there can be.
+    // Nobody makes a move, so every turn of a party of five takes as long as it may.
     for name in five[1..each(2, 5)] { _ = send(name, "join {name}\n") }
     _ = send("Bob", "start\n")
     if each(false, true) {
