@@ -1,5 +1,5 @@
-// What every player can see, which is the cutlery and the patience tokens, and how each action
-// changes them.
+// What every player can see, which is the cutlery, the patience tokens and who has waited, and how
+// each action changes them.
 import ./cutlery { Cutlery, Handover, handovers_due, is_given_up, is_requested, only_adds_to }
 import ./jam { Group, is_stuck, nobody }
 import ./menu { Dish, Utensil }
@@ -10,7 +10,8 @@ pub const jam_fine = 5
 
 pub type Board {
   pub readonly cutlery: Cutlery,
-  pub readonly tokens: [Int; seat_count],  // A diner may go into debt, so waiting is never free.
+  pub readonly tokens: [Int; seat_count],   // A diner may go into debt, so waiting is never free.
+  pub readonly has_waited: Group = nobody,  // since their last request
 }
   // No jam is ever left standing.
   claim every group: Group {
@@ -102,6 +103,7 @@ pub fn Board.request(edit self, seat: Seat, utensil: Utensil) -> Outcome {
     @tokens[other] == (old @tokens)[other] - fine
   }
 
+  @has_waited[seat] = false
   @cutlery.request(seat, utensil)
   spec requested = @cutlery
   prove every group: Group {
@@ -193,5 +195,6 @@ pub fn Board.wait(edit self, seat: Seat) -> Outcome {
     @tokens[holder] += 1
   }
 
+  @has_waited[seat] = true
   :waited(utensil, paid)
 }

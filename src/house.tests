@@ -35,6 +35,22 @@ test "it passes up what it needs to avoid a jam" {
   expect choice([:coconut, :coconut], requests) == :request(:fork)
 }
 
+test "it waits once in each queue that it joins, and then folds unless it would break even" {
+  var view = View { seat: 0, cards: [:crab, :sorbet], board: Board(), round: 1, to_move: 0 }
+  for seat in [1, 1] { _ = view.board.request(seat, :spoon) }
+  for _ in 0..2 {
+    for utensil in [Utensil.fork, :fork, :spoon] { _ = view.board.request(0, utensil) }
+    expect choose(view) == :wait
+    _ = view.board.wait(0)
+    expect choose(view) == :fold(none)
+
+    // Now it pays one diner, and one pays it.
+    for seat in [2, 2] { _ = view.board.request(seat, :fork) }
+    expect choose(view) == :wait
+    for seat in [2, 0] { _ = view.board.fold(seat, changed_a_card: false) }
+  }
+}
+
 test "it always has an allowed move, whatever the others play" (seed: Int) {
   var rng = random.new(seed)
   var game = Game.new(edit rng)

@@ -2,6 +2,7 @@
 // utensil, and finds a jam by trying every order of meals. It calls none of the game's rules.
 import random
 import ./game { Game, Move }
+import ./house
 import ./menu { Dish, Utensil }
 import ./seat { Seat, all_seats }
 
@@ -11,6 +12,7 @@ type Model {
   pieces: List<Piece>,
   line: List<(Seat, Utensil)> = [],  // everyone who is waiting, in order of arrival
   tokens: [Int; 5] = [20; 5],
+  history: List<(Seat, Move)> = [],
 }
 
 fn Model.new() -> Model {
@@ -57,6 +59,7 @@ fn Model.can_be_freed(self, diner: Seat) -> Bool {
 
 // Returns the diners who were jammed.
 fn Model.play(edit self, seat: Seat, move: Move) -> List<Seat> {
+  @history.push((seat, move))
   match move {
     :eat(dish) => {
       @tokens[seat] += dish.worth
@@ -103,6 +106,13 @@ fn Model.moves(self, seat: Seat, cards: [Dish]) -> List<Move> {
   moves
 }
 
+fn Model.house_move(self, seat: Seat, wanted: Utensil) -> Move {
+  has_waited = @history.last_where(entry => entry.0 == seat) is some((_, :wait))
+  paid = all_seats.count(other => other != seat and @count(other, wanted) > 0)
+  paying = @line.count(entry => entry.0 != seat and @count(seat, entry.1) > 0)
+  if has_waited and paid > paying { :fold(none) } else { :wait }
+}
+
 fn expect_same(game: Game, model: Model) {
   expect game.board.tokens == model.tokens
   for kind in Utensil.all {
@@ -121,6 +131,9 @@ fn compare_game(seed: Int) -> Int {
     seat = turn % 5
     expect game.to_move() == seat
     expect_same(game, model)
+    if model.wanted(seat) is some(kind) {
+      expect house.choose(game.view(seat)) == model.house_move(seat, kind)
+    }
 
     move = rng.choice(model.moves(seat, game.view(seat).cards)) else panic("a diner has no move")
     named: List<Seat> = match game.play(seat, move).outcome {

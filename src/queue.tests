@@ -1,5 +1,6 @@
 // A turn in a queue, as players meet it on the real main.
-import server/scenarios
+import tasks
+import server/scenarios { checkpoint, wait }
 import ./main { receive, seat_five, send, with_server }
 import ./menu { Dish }
 
@@ -165,5 +166,69 @@ test "a jam is judged by meals alone, and those still queuing then have their tu
       "A is next in the queue, and gets a nutcracker.",
     ])
     expect told[4].contains("\nYour turn: wait | fold | fold ")
+  })
+}
+
+// Lets time pass until this long after a checkpoint's time.
+fn wait_until(start_ms: Int, time: Duration) {
+  wait(time - Duration.from_ms(checkpoint().at - start_ms))
+}
+
+test "the house waits for a silent diner, and then folds for one who has left" with scenarios {
+  with_server(() => {
+    var party = party_after("{opening} spoon")
+    began = checkpoint().at
+    party.play("fork")
+    wait_until(began, 19_700ms)
+    expect party.read("C") == ""
+    wait_until(began, 20s)
+    expect_all_read(letters.map(letter => party.read(letter)), [
+      "C is lost in thought, so the house makes this move.",
+      "C waits for a spoon, and pays 1 each to A and B.",
+    ])
+    party.turns += 1
+
+    party.play("wait fork wait nutcracker")
+    left = checkpoint().at
+    expect party.say("C", "quit") == "Goodbye.\n"
+    wait_until(left, 800ms)
+    expect party.read("A") == "C has left, and the house takes over that seat.\n"
+    wait_until(left, 1s)
+    expect party.read("A")
+      == "C folds, leaves the queue and puts everything down.\nIt's D's turn.\n"
+  })
+}
+
+test "the house goes on waiting while it collects more than it pays" with scenarios {
+  with_server(() => {
+    party = party_after("{opening} spoon fork wait wait fork wait nutcracker wait wait nutcracker")
+    _ = party.say("A", "quit")
+    wait(2s)
+    expect_all_read(letters[1..].map(letter => party.read(letter)), [
+      "A has left, and the house takes over that seat.",
+      "A waits for a spoon, and pays 1 to B.",
+    ])
+    expect party.tokens() == "22 26 16 16 20"
+  })
+}
+
+test "a diner who folds just as their time runs out either folds or pays, and never both"
+    with scenarios {
+  with_server(() => {
+    var party = party_after("{opening} fork")
+    began = checkpoint().at
+    party.play("nutcracker")
+    wait_until(began, each(19_950ms, 20s, 20_050ms, 20_100ms, 20_150ms))
+
+    // D is left out, since D's turn comes next.
+    speakers = ["A", "B", "C", "E"]
+    told = simulate(only: [], () => tasks.map(speakers, letter => party.say(letter, "fold")))
+    was_late = told[2].contains("Sorry, it isn't your turn.")
+    for text in told {
+      expect text.count("C waits") == Int(was_late)
+      expect text.count(" folds, ") == Int(not was_late)
+    }
+
+    expect party.tokens() == if was_late { "21 21 18 20 20" } else { "20 20 20 20 20" }
   })
 }
