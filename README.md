@@ -12,7 +12,8 @@ nothing is saved.
 
 ## How to play
 You have two secret dish cards and 20 patience tokens. The most tokens after 20 rounds wins. On your
-turn you have to request or eat, and after 60 seconds the house moves for you.
+turn you have to request or eat, and after 60 seconds the house moves for you. In a queue you have
+to wait or fold instead, and get 20 seconds.
 
 | Say | To |
 |-|-|
@@ -21,6 +22,9 @@ turn you have to request or eat, and after 60 seconds the house moves for you.
 | `start` | Begin now, with the house's philosophers in the empty seats. |
 | `request fork`, or just `fork` | Take a utensil, or join its queue if none is free. |
 | `eat lobster` | Earn a card's tokens if you hold what it needs. You put everything down and draw a card. |
+| `wait` | Keep your place in a queue, and pay one token to every other diner who holds what you want. |
+| `fold` | Leave a queue and put everything down, at no cost. |
+| `fold lobster` | Fold, and swap that card for a new one. It earns nothing, and nobody sees either card. |
 | `look`, `menu`, `help` | See the table and your cards, every dish, or the rules. |
 | `quit` | Leave. The house takes over your seat. |
 
@@ -28,13 +32,14 @@ A table's name, like your own, is 1 to 16 of a-z and 0-9. There's no password an
 Anyone who knows a table's name can join it, so choose one that's hard to guess. Once your dinner
 begins, the name is free for a new party.
 
-In a queue, you spend each turn paying one token to every other diner who holds what you want. If
-your request leaves a group that no order of meals could free, you pay for the jam:
+If your request leaves a group that no order of meals could free, you pay for the jam:
 
     Ann asks for a fork.
     JAM! Ann and Kant can never eat.
     Ann is fined 5, leaves the queue and puts everything down.
     Kant is next in the queue, and gets a fork.
+
+A jam is judged by meals alone. That someone could fold doesn't excuse it.
 
 Secret cards don't count toward a jam: the server supposes that any diner outside a queue can finish
 a meal. A fine has to be one that you could see coming, and a verdict mustn't give a card away.

@@ -232,3 +232,12 @@ test "a diner who folds just as their time runs out either folds or pays, and ne
     expect party.tokens() == if was_late { "21 21 18 20 20" } else { "20 20 20 20 20" }
   })
 }
+
+test "help gives the moves in a queue, and the time for each kind of turn" with scenarios {
+  with_server(() => {
+    help = send("ann", "help\n")
+    expect help.contains("On your turn you have 60 seconds")
+    expect help.contains("In a queue, you have 20 seconds")
+    for move in ["wait", "fold", "fold DISH"] { expect help.contains("\n  {move}  ") }
+  })
+}

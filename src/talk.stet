@@ -4,7 +4,7 @@ import shared_state { Tx }
 import tasks
 import server/listener
 import ./command
-import ./dinner { GuestId, turn_time }
+import ./dinner { GuestId, queue_turn_time, turn_time }
 import ./hall { Hall, Shared, max_outbox_size, output_for }
 import ./wording
 
@@ -72,7 +72,7 @@ fn answer(edit hall: Hall, edit tx: Tx, guest: GuestId, line: [u8]) {
     :play(move) => hall.play(edit tx, guest, move)
     :look => hall.look(edit tx, guest)
     :menu => hall.tell(edit tx, guest, wording.whole_menu())
-    :help => hall.tell(edit tx, guest, wording.help(turn_time))
+    :help => hall.tell(edit tx, guest, wording.help(turn_time, queue_turn_time))
     :quit => hall.show_out(edit tx, guest)
   }
 }

@@ -10,7 +10,7 @@ import ./venue { Venue }
 
 pub const welcome = "Welcome to Philosophers at Dinner. Say 'join NAME' to sit down, or 'help'."
 
-pub fn help(turn_time: Duration) -> Text {
+pub fn help(turn_time: Duration, queue_turn_time: Duration) -> Text {
   """
     Five diners share {utensils(utensil => utensil.copies)}.
     You have two secret dish cards, and start with {starting_tokens} patience tokens.
@@ -21,9 +21,14 @@ pub fn help(turn_time: Duration) -> Text {
       eat DISH         If you hold what your card needs, earn its tokens, put
                        everything down, and draw a new card.
 
-    In a queue, you spend each turn paying 1 token to every other diner who holds
-    what you want. If your request leaves a group that no order of meals could
-    free, that's a jam: you're fined {jam_fine}, and you put everything down.
+    In a queue, you have {queue_turn_time.seconds()} seconds to do one of these instead.
+      wait             Keep your place, and pay 1 token to every other diner who
+                       holds what you want.
+      fold             Leave the queue and put everything down, at no cost.
+      fold DISH        Fold, and swap that card for a new one. Nobody sees either.
+
+    If your request leaves a group that no order of meals could free, that's a jam,
+    even if someone could fold: you're fined {jam_fine}, and you put everything down.
 
       join NAME        Sit at the open table. Dinner begins when five are seated.
       join NAME TABLE  Sit with friends, at a table whose name you've agreed on.
