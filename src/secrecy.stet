@@ -24,6 +24,13 @@ spec fn read_alike(one: [Message], other: [Message], reader: GuestId) -> Bool {
   }
 }
 
+spec fn uses_a_card(move: Move) -> Bool { move is :eat(_) | :fold(some(_)) }
+
+// The moves differ at most in which card is given up.
+spec fn sound_alike(one: Move, other: Move) -> Bool {
+  one == other or (one is :fold(some(_)) and other is :fold(some(_)))
+}
+
 pub fn opening_keeps_secrets(one: Dinner, other: Dinner, reader: GuestId) -> ProofOnly<Bool> {
   proved require look_alike(one, other, reader)
 
@@ -56,8 +63,8 @@ pub fn leaving_keeps_secrets(
   proof_only(read_alike(told, other_told, reader) and look_alike(one, other, reader))
 }
 
-// Only the mover hears a refusal, and it changes nothing. Someone else's meal is left out, since
-// whether that's accepted has to depend on their cards.
+// Only the mover hears a refusal, and it changes nothing. Someone else's use of a card is left out,
+// since whether that's accepted has to depend on their cards.
 pub fn refusal_keeps_secrets(
   edit one: Dinner,
   edit other: Dinner,
@@ -66,8 +73,7 @@ pub fn refusal_keeps_secrets(
   move: Move,
   now: MonotonicTime,
 ) -> ProofOnly<Bool> fails nothing {
-  proved require look_alike(one, other, reader)
-    and (mover == reader or move is :request(_) | :wait | :fold(none))
+  proved require look_alike(one, other, reader) and (mover == reader or not uses_a_card(move))
 
   claim result
 
@@ -81,30 +87,32 @@ fn refusal_of(edit dinner: Dinner, mover: GuestId, move: Move, now: MonotonicTim
   none
 }
 
-// An accepted move leaves the dinners alike, unless the reader has eaten and drawn different cards.
+// An accepted move leaves the dinners alike, whichever card it gives up, unless the reader has used
+// a card and now holds different ones.
 pub fn move_keeps_secrets(
   edit one: Dinner,
   edit other: Dinner,
   reader: GuestId,
   mover: GuestId,
   move: Move,
+  other_move: Move,
   now: MonotonicTime,
 ) -> ProofOnly<Bool> fails nothing {
-  proved require look_alike(one, other, reader)
+  proved require look_alike(one, other, reader) and sound_alike(move, other_move)
 
   claim result
 
-  spec is_own_meal = mover == reader and move is :eat(_)
+  spec is_own_draw = mover == reader and uses_a_card(move)
   told = one.play(mover, move, now) catch _ { return proof_only(true) }
-  other_told = other.play(mover, move, now) catch _ { return proof_only(true) }
+  other_told = other.play(mover, other_move, now) catch _ { return proof_only(true) }
 
   // These steps keep the search short.
   prove same_in_public(one.game, other.game)
-  prove is_own_meal or holds_alike(one, other, reader)
+  prove is_own_draw or holds_alike(one, other, reader)
   prove if holds_alike(one, other, reader) { look_alike(one, other, reader) }
   prove told.size == other_told.size
   proof_only(
-    (is_own_meal and not holds_alike(one, other, reader))
+    (is_own_draw and not holds_alike(one, other, reader))
       or (read_alike(told, other_told, reader) and look_alike(one, other, reader))
   )
 }
@@ -123,17 +131,17 @@ pub fn house_keeps_secrets(
 
   claim result
 
-  spec is_own_meal = one.diners[seat].guest == reader and move is :eat(_)
+  spec is_own_draw = one.diners[seat].guest == reader and uses_a_card(move)
   told = one.play_for_house(seat, move, now)
   other_told = other.play_for_house(seat, move, now)
 
   // These steps keep the search short.
   prove same_in_public(one.game, other.game)
-  prove is_own_meal or holds_alike(one, other, reader)
+  prove is_own_draw or holds_alike(one, other, reader)
   prove if holds_alike(one, other, reader) { look_alike(one, other, reader) }
   prove told.size == other_told.size
   proof_only(
-    (is_own_meal and not holds_alike(one, other, reader))
+    (is_own_draw and not holds_alike(one, other, reader))
       or (read_alike(told, other_told, reader) and look_alike(one, other, reader))
   )
 }
