@@ -154,6 +154,7 @@ pub fn Board.fold(edit self, seat: Seat, changed_a_card: Bool) -> Outcome {
   claim result is :folded(changed, _) and changed == changed_a_card
   claim describes(result, old @cutlery, @cutlery, seat)
   claim @tokens == old @tokens
+  claim never panics
 
   :folded(changed_a_card, @give_up_all(seat))
 }

@@ -125,6 +125,27 @@ pub fn Game.play(edit self, seat: Seat, move: Move) -> Report fails Refusal {
     @board.tokens.sum() == (old @board).tokens.sum() + reward(result.outcome)
   }
 
+  // Nobody loses a token but by their own wait or jam, and a fold is free for everyone.
+  claim every other in 0..seat_count {
+    if @board.tokens[other] < (old @board).tokens[other] {
+      succeeds and other == seat and (move is :wait or result.outcome is :jammed(_, _, _))
+    }
+  }
+
+  claim if move is :fold(_) { @board.tokens == (old @board).tokens }
+
+  // A wait is remembered until that diner's next request, which is the only way into a queue.
+  claim if succeeds {
+    every other in 0..seat_count {
+      @board.has_waited[other]
+        == if other == seat and move is :wait | :request(_) {
+          move is :wait
+        } else {
+          (old @board).has_waited[other]
+        }
+    }
+  }
+
   // A card that's eaten or given up is replaced. Nobody else's hand changes.
   claim if succeeds and move is :eat(dish) | :fold(some(dish)) {
     is_card_replaced(old self, self, seat, dish)

@@ -1,9 +1,10 @@
 // Chooses moves for a seat that no person is playing. It gets the same view as a player would.
 import ./board { jam_after }
+import ./cutlery { Cutlery }
 import ./game { Move, View }
 import ./jam { nobody }
 import ./menu { Dish, Utensil }
-import ./seat { all_seats }
+import ./seat { Seat, all_seats }
 
 pub const names: List<Text> = ["Hypatia", "Plato", "Laozi", "Kant", "Arendt"]
 
@@ -12,6 +13,18 @@ pub const names: List<Text> = ["Hypatia", "Plato", "Laozi", "Kant", "Arendt"]
 pub fn choose(view: View) -> Move {
   // On its turn, the house's move is never refused.
   claim if view.to_move == view.seat { view.refusal(result) is none }
+
+  // In a queue, it folds exactly when it has waited and is losing by it. It never changes a card.
+  claim every utensil: Utensil {
+    if view.board.cutlery.supply(utensil).queue.has(view.seat) {
+      if view.board.has_waited[view.seat]
+          and loses_by_waiting(view.board.cutlery, view.seat, utensil) {
+        result is :fold(none)
+      } else {
+        result is :wait
+      }
+    }
+  }
 
   cutlery = view.board.cutlery
   if cutlery.awaited(view.seat) is some(utensil) {
@@ -33,16 +46,28 @@ pub fn choose(view: View) -> Move {
   :request(best else panic("a diner who holds everything can eat"))
 }
 
+spec fn loses_by_waiting(cutlery: Cutlery, seat: Seat, awaited: Utensil) -> Bool {
+  payees = all_seats.count(other => other != seat and cutlery.supply(awaited).held[other] > 0)
+  payers = all_seats.count(other => other != seat and would_pay(cutlery, other, seat))
+  payees > payers
+}
+
+spec fn would_pay(cutlery: Cutlery, diner: Seat, holder: Seat) -> Bool {
+  any utensil: Utensil {
+    cutlery.supply(utensil).queue.has(diner) and cutlery.supply(utensil).held[holder] > 0
+  }
+}
+
 // Once it has waited, it only stays if it stands to collect as much as it pays.
 fn should_fold(view: View, awaited: Utensil) -> Bool {
   cutlery = view.board.cutlery
-  others = all_seats.filter(other => other != view.seat)
-  payees = others.count(other => cutlery.supply(awaited).held[other] > 0)
-  payers = others.count(other => {
-    cutlery.awaited(other) is some(utensil) and cutlery.supply(utensil).held[view.seat] > 0
+  seat = view.seat
+  payees = all_seats.count(other => other != seat and cutlery.supply(awaited).held[other] > 0)
+  payers = all_seats.count(other => {
+    other != seat and cutlery.awaited(other) is some(kind) and cutlery.supply(kind).held[seat] > 0
   })
 
-  view.board.has_waited[view.seat] and payees > payers
+  view.board.has_waited[seat] and payees > payers
 }
 
 // How many utensils the dish would still lack once this one had arrived.
