@@ -48,34 +48,42 @@ a meal. A fine has to be one that you could see coming, and a verdict mustn't gi
 - Every utensil is on the table or in exactly one hand. A request joins the back of its queue, a
   released utensil goes to the front, the rest keep their order, and nobody waits for one that's on
   the table (src/supply.stet, src/cutlery.stet).
-- A diner who is named in a jam would stay in a queue, whatever the diners outside the queues
-  requested or ate. Anyone who isn't named can be freed by some order of meals. Both suppose that
-  any diner outside a queue could finish a meal, whatever their cards (src/jam_verdict.stet).
+- If nobody folded, a diner who is named in a jam would stay in a queue, whatever the diners outside
+  the queues requested or ate. Anyone who isn't named can be freed by some order of meals. Both
+  suppose that any diner outside a queue could finish a meal, whatever their cards
+  (src/jam_verdict.stet).
 - No jam is left standing. A request is fined exactly when it makes one, and the fine falls only on
   the diner who made it, who is one of those named. They leave the queue, and what they held is
   passed on just as after a meal (src/board.stet).
-- A seat's move is accepted exactly when it has the turn, and either has the dish's card and
-  utensils, or asks for a utensil of which it doesn't hold every copy (src/game.stet). A guest can
-  only move for their own seat, and a refused move changes nothing, not even the clock
-  (src/dinner.stet). Matching a connection to its guest and its dinner, and passing on the move
-  that was typed, are only tested.
+- Only the seat that has the turn can move. Outside a queue, its move is accepted exactly when it
+  eats with the dish's card and utensils, or asks for a utensil of which it doesn't hold every copy.
+  In a queue, exactly when it waits or folds, and has any card that it names (src/game.stet). A
+  guest can only move for their own seat, and a refused move changes nothing, not even the clock
+  (src/dinner.stet). Matching a connection to its guest and its dinner, passing on the move that
+  was typed, and which refusal is given are only tested.
 - An accepted move does to the cutlery just what its report says, and the report lists every
-  handover. A meal replaces the card that was eaten, and changes no other hand (src/game.stet).
-  Putting a report into words, and delivering it, are only tested.
-- The turn passes over just the diners in queues. For each such turn, that diner pays one token to
-  each other holder of what they want. Tokens change in no other way, but for a meal's worth and a
-  jam's fine (src/game.stet).
+  handover. A card that's eaten or given up is replaced, and no other card in a hand changes
+  (src/game.stet). Putting a report into words, and delivering it, are only tested.
+- Each move uses up one turn, and nobody is passed over. A diner who waits pays one token to each
+  other holder of what they want. Tokens change in no other way, but for a meal's worth and a jam's
+  fine (src/game.stet).
+- A fold changes nobody's tokens, leaves nobody stuck and keeps the others in order. What the diner
+  held is passed on just as after a meal (src/board.stet, src/game.stet).
 - The leaders are exactly the diners whom nobody has more tokens than (src/game.stet). Announcing
   them as the winners is only tested.
 - What a dinner tells a guest doesn't depend on the deck or on anyone else's cards, apart from the
-  moves that are made and the card that the guest draws. That covers the whole text of the opening,
-  `look`, a move and a departure, and the reason for a refusal (src/secrecy.stet). The house does
-  choose a move by the cards of the seat that it plays. That the hall gives nothing away as it
-  words a refusal and delivers messages, and that past meals don't foretell a draw, are only tested.
+  moves that are made and the card that the guest draws. Nor does it depend on which card someone
+  else gives up. That covers the whole text of the opening, `look`, a move and a departure, and the
+  reason for a refusal (src/secrecy.stet). The house does choose a move by the cards of the seat
+  that it plays. That the hall gives nothing away as it words a refusal and delivers messages, and
+  that past meals don't foretell a draw, are only tested.
 - When a dinner's clock is checked, the house makes one move if the turn's deadline has come, and
   none before. Guests are told of that move and nothing else, and a move that the house chooses on
-  its turn is never refused (src/dinner.stet, src/house.stet). That it always finds one, setting
-  the deadline, and checking the clock in time are only tested.
+  its turn is never refused (src/dinner.stet, src/house.stet). That it always finds one and makes
+  the one that it chose, setting the deadline, and checking the clock in time are only tested.
+- In a queue, the house chooses to fold exactly when that seat has waited since it joined, and would
+  pay more diners than there are others queuing for what it holds. Otherwise it chooses to wait. It
+  never chooses to give up a card (src/house.stet, src/game.stet).
 - A guest is only seated at the table that they asked for, and the guests at one dinner all asked
   for the same one. When a guest joins, starts, looks, moves or leaves, nobody outside that party or
   dinner is sent anything, or has their seat, party or dinner changed. The same goes for the house's
@@ -95,6 +103,7 @@ a dinner.
   winner that they're shown (src/scorecard.tests).
 - Each step of whole dinners is repeated with the hidden cards dealt again, and a guest has to read
   exactly the same (src/talk.tests).
+- Turns in a queue are played line by line, including a fold that races the clock (src/queue.tests).
 - Deals and seats are counted for fairness over a thousand or more seeds, and no two dinners may
   share a deal (src/game.tests, src/dinner.tests, src/hall.tests).
 - People come and go at random among three tables, and a plain model says who dines together, who is
