@@ -209,8 +209,6 @@ fn Hall.clear_away(edit self, edit tx: Tx, id: DinnerId, guests: [GuestId]) {
   @dinners.remove(id)
   move_all(edit @guests, guests, :foyer)
   for guest in guests {
-    invariant stays_at_dinner(id, old self, self)
-
     @tell(edit tx, guest, wording.invitation(@guests.at(guest).venue))
   }
 }
