@@ -1,7 +1,11 @@
 # Notes
 
 ## Open questions
-None.
+- **May a gift pass over people who are queuing for that utensil?** We assume not, though the ticket
+  for `give` lists no such refusal. It would break rule 2, and could break rule 4: if Bob and Cy each
+  queue for what the other holds, giving Bob the last copy that Cy could get leaves both stuck, with
+  no request to fine. So while there's a queue for a fork, a fork can only be given to the diner at
+  its front. Allowing more would need an exception to rule 2, and a rule for gifts that jam.
 
 ## Rules that must always hold
 1. Every utensil is on the table or in exactly one hand.
@@ -21,6 +25,9 @@ None.
 12. I pay for waiting only when I, or the house for me, choose to wait, and the holders get all of
     it.
 13. Nobody else learns which card I gave up, or which I drew.
+14. A gift moves one utensil, from my hand to that of the diner whom I named. It changes nobody's
+    tokens or cards.
+15. Whether a gift is accepted tells me nothing about anyone's cards.
 
 ## Other rules
 - Secret cards don't count toward a jam. It's worked out from the hands and the queues, supposing
@@ -30,8 +37,12 @@ None.
 - A diner in a queue has a turn like anyone else, on which they can only wait or fold. Nobody else
   can do either, and a diner who is handed their utensil before their turn has an ordinary one.
 - A move gets the first refusal that applies: it's ill-formed, the player isn't at a dinner, it's
-  out of turn, it's the wrong kind for being in or out of a queue, or a card or utensils rule it
-  out. So `request knife` from a queue is told how to request, and not to wait or fold.
+  out of turn, it's the wrong kind for being in or out of a queue, it's a gift to nobody else at the
+  dinner, a card or utensils rule it out, or it's a gift that would jump a queue. So `request knife`
+  from a queue is told how to request, and not to wait or fold.
+- A gift that would jump a queue gets "Sorry, someone else is next in the queue for a fork." One to
+  the diner at the front takes them out of the queue, and is told in the same one line as any gift.
+- A seat that the house has taken over is still given to by its player's name.
 - In a queue, the house folds if that seat has already waited since it last joined a queue, and the
   diners whom it would pay outnumber the others who are queuing for a kind of utensil that it holds.
   Otherwise it waits. A wait counts whether the player or the house chose it. The house never gives
