@@ -1,70 +1,11 @@
 // A turn in a queue, as players meet it on the real main.
 import tasks
 import server/scenarios { checkpoint, wait }
-import ./main { receive, seat_five, send, with_server }
-import ./menu { Dish }
-
-const letters: List<Str> = ["A", "B", "C", "D", "E"]
+import ./main { send, with_server }
+import ./players { column, expect_all_read, letters, party_after, wait_until }
 
 // After this, A and B hold the spoons, and C and then D are queuing for one.
 const opening = "spoon spoon spoon spoon fork"
-
-// Five people, by seat. In all that they read, their names are replaced by A to E.
-type Party { names: List<Text>, turns: Int = 0 }
-
-// A fresh dinner, after these moves.
-fn party_after(moves: Str) -> Party {
-  first = seat_five(["P1", "P2", "P3", "P4", "P5"])
-  var party = Party { names: column(send(first, "look\n"), 0) }
-  party.play(moves)
-  party
-}
-
-// One word from each diner's row of a scene.
-fn column(scene: Str, at: Int) -> List<Text> {
-  rows = scene.lines().filter(line => line.contains(" holds "))
-  rows.map(row => "{row.replace("(you)", "").words().list()[at]}")
-}
-
-fn Party.name(self, letter: Str) -> Text { @names[letters.find(letter) else panic("no such seat")] }
-
-fn Party.lettered(self, take text: Text) -> Text {
-  for seat, name in @names { text = text.replace(name, letters[seat]) }
-  text
-}
-
-fn Party.say(self, letter: Str, line: Str) -> Text { @lettered(send(@name(letter), "{line}\n")) }
-
-fn Party.read(self, letter: Str) -> Text { @lettered(receive(@name(letter))) }
-
-// Makes the next move, and returns what each seat then reads.
-fn Party.move(edit self, line: Str) -> List<Text> {
-  mover = letters[@turns % 5]
-  reply = @say(mover, line)
-  expect reply.starts_with("{mover} ")
-  @turns += 1
-  letters.map(letter => if letter == mover { reply } else { @read(letter) })
-}
-
-fn Party.play(edit self, moves: Str) {
-  for move in moves.words() { _ = @move(move) }
-}
-
-fn Party.tokens(self) -> Text { column(@say("E", "look"), 1).join(" ") }
-
-fn Party.cards(self, letter: Str) -> List<Text> {
-  scene = @say(letter, "look")
-  scene.lines().filter_map(line => "{(try line.strip_prefix("Your card: ")).cut(' ').0}")
-}
-
-fn Party.missing_card(self, letter: Str) -> Text {
-  cards = @cards(letter)
-  Dish.all.filter(dish => not cards.has(dish.name))[0].name
-}
-
-fn expect_all_read(told: [Text], lines: [Str]) {
-  for text in told { expect text.starts_with("{lines.join("\n")}\n") }
-}
 
 test "a diner in a queue has a turn, and pays only on saying wait" with scenarios {
   with_server(() => {
@@ -167,11 +108,6 @@ test "a jam is judged by meals alone, and those still queuing then have their tu
     ])
     expect told[4].contains("\nYour turn: wait | fold | fold ")
   })
-}
-
-// Lets time pass until this long after a checkpoint's time.
-fn wait_until(start_ms: Int, time: Duration) {
-  wait(time - Duration.from_ms(checkpoint().at - start_ms))
 }
 
 test "the house waits for a silent diner, and then folds for one who has left" with scenarios {
