@@ -71,6 +71,18 @@ pub fn Cutlery.request(edit self, seat: Seat, utensil: Utensil) {
   }
 }
 
+pub fn Cutlery.give(edit self, seat: Seat, utensil: Utensil, to: Seat) {
+  proved require @supply(utensil).held[seat] > 0 and not @supply(utensil).would_jump_queue(to)
+
+  claim is_gift(old self, self, seat, utensil, to)
+
+  match utensil {
+    :fork => @forks.give(seat, to)
+    :spoon => @spoons.give(seat, to)
+    :nutcracker => @nutcrackers.give(seat, to)
+  }
+}
+
 // The diner leaves any queue that they're in, and puts down everything that they hold.
 pub fn Cutlery.give_up_all(edit self, seat: Seat) -> List<Handover> {
   claim not @is_waiting(seat)
@@ -101,6 +113,25 @@ pub spec fn is_requested(before: Cutlery, after: Cutlery, seat: Seat, utensil: U
   now.queue == (if was.spare > 0 { was.queue } else { was.queue + [seat] })
     and every other in 0..seat_count {
       now.held[other] == was.held[other] + Int(other == seat and was.spare > 0)
+    }
+    and every kind: Utensil { kind == utensil or after.supply(kind) == before.supply(kind) }
+}
+
+// One copy has gone from the diner's hand to the recipient's. If there was a queue for it, the
+// recipient was at its front and has left it. Nothing else has changed.
+pub spec fn is_gift(
+  before: Cutlery,
+  after: Cutlery,
+  seat: Seat,
+  utensil: Utensil,
+  to: Seat,
+) -> Bool {
+  was = before.supply(utensil)
+  now = after.supply(utensil)
+  (if was.queue.is_empty() { now.queue.is_empty() } else { was.queue == [to] + now.queue })
+    and now.spare == was.spare
+    and every other in 0..seat_count {
+      now.held[other] == was.held[other] - Int(other == seat) + Int(other == to)
     }
     and every kind: Utensil { kind == utensil or after.supply(kind) == before.supply(kind) }
 }

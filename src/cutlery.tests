@@ -44,3 +44,25 @@ test "a handover of each kind of utensil is listed" {
   expect cutlery.give_up_all(0).map(handover => (handover.utensil, handover.to))
     == [(:fork, 2), (:spoon, 3), (:nutcracker, 4)]
 }
+
+test "a gift moves one copy, and its recipient goes on queuing for another utensil" {
+  var cutlery = Cutlery()
+  for seat in [0, 0] { cutlery.request(seat, :fork) }
+  for seat in [1, 1, 2, 3] { cutlery.request(seat, :spoon) }
+  cutlery.give(0, :fork, 2)
+  expect cutlery.supply(:fork).held == [1, 0, 1, 0, 0]
+  expect cutlery.supply(:fork).spare == 1
+  expect cutlery.supply(:spoon).queue == [2, 3]
+}
+
+test "a gift may serve the front of a queue, and nobody else" {
+  var cutlery = Cutlery()
+  for seat in [0, 0, 4, 2, 1] { cutlery.request(seat, :nutcracker) }
+  for seat in 0..seat_count {
+    expect cutlery.supply(:nutcracker).would_jump_queue(seat) == (seat != 4)
+  }
+
+  cutlery.give(0, :nutcracker, 4)
+  expect cutlery.supply(:nutcracker).held == [1, 0, 0, 0, 1]
+  expect cutlery.supply(:nutcracker).queue == [2, 1]
+}

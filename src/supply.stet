@@ -57,6 +57,20 @@ pub fn Supply.release(edit self, seat: Seat) -> List<Seat> {
   served
 }
 
+// Whether handing this diner a copy would pass over someone who is waiting for one.
+pub fn Supply.would_jump_queue(self, seat: Seat) -> Bool {
+  @queue.first() is some(next) and next != seat
+}
+
+// Passes one copy from hand to hand, which serves the recipient if they were queuing for it.
+pub fn Supply.give(edit self, seat: Seat, to: Seat) {
+  proved require @held[seat] > 0 and not @would_jump_queue(to)
+
+  @held[seat] -= 1
+  @held[to] += 1
+  if not @queue.is_empty() { _ = @queue.remove(0) }
+}
+
 pub fn Supply.leave_queue(edit self, seat: Seat) {
   // Those behind move up, in the same order.
   claim @queue
