@@ -1,6 +1,8 @@
 // What every player can see, which is the cutlery, the patience tokens and who has waited, and how
 // each action changes them.
-import ./cutlery { Cutlery, Handover, handovers_due, is_given_up, is_requested, only_adds_to }
+import ./cutlery {
+  Cutlery, Handover, handovers_due, is_gift, is_given_up, is_requested, only_adds_to,
+}
 import ./jam { Group, is_stuck, nobody }
 import ./menu { Dish, Utensil }
 import ./seat { Seat, seat_count }
@@ -23,6 +25,7 @@ pub type Outcome =
   | queued(utensil: Utensil, place: Size)
   | jammed(utensil: Utensil, stuck: Group, handovers: List<Handover>)
   | ate(dish: Dish, handovers: List<Handover>)
+  | gave(utensil: Utensil, to: Seat)
   | waited(utensil: Utensil, paid: Group)
   | folded(changed_a_card: Bool, handovers: List<Handover>)  // Which card is a secret.
 
@@ -34,6 +37,7 @@ pub spec fn describes(outcome: Outcome, before: Cutlery, after: Cutlery, seat: S
     :queued(utensil, place) => before.supply(utensil).spare == 0
       and is_requested(before, after, seat, utensil)
       and place == after.supply(utensil).queue.size
+    :gave(utensil, to) => is_gift(before, after, seat, utensil, to)
     :waited(utensil, paid) => after == before
       and before.supply(utensil).queue.has(seat)
       and are_other_holders(paid, before, seat, utensil)
@@ -52,14 +56,14 @@ pub spec fn answers(outcome: Outcome, requested: Utensil, would_be_stuck: Group)
     :took(utensil) | :queued(utensil, _) => utensil == requested and would_be_stuck == nobody
     :jammed(utensil, stuck, _) =>
       utensil == requested and stuck == would_be_stuck and stuck != nobody
-    :ate(_, _) | :waited(_, _) | :folded(_, _) => false
+    :ate(_, _) | :gave(_, _) | :waited(_, _) | :folded(_, _) => false
   }
 }
 
 // The tokens that a move brings into play, or takes out of it.
 pub spec fn reward(outcome: Outcome) -> Int {
   match outcome {
-    :took(_) | :queued(_, _) | :waited(_, _) | :folded(_, _) => 0
+    :took(_) | :queued(_, _) | :gave(_, _) | :waited(_, _) | :folded(_, _) => 0
     :jammed(_, _, _) => -jam_fine
     :ate(dish, _) => dish.worth
   }
@@ -148,6 +152,18 @@ pub fn Board.eat(edit self, seat: Seat, dish: Dish) -> Outcome {
 
   @tokens[seat] += dish.worth
   :ate(dish, @give_up_all(seat))
+}
+
+pub fn Board.give(edit self, seat: Seat, utensil: Utensil, to: Seat) -> Outcome {
+  proved require @cutlery.supply(utensil).held[seat] > 0
+  proved require not @cutlery.supply(utensil).would_jump_queue(to)
+
+  claim result == :gave(utensil, to)
+  claim describes(result, old @cutlery, @cutlery, seat)
+  claim @tokens == old @tokens
+
+  @cutlery.give(seat, utensil, to)
+  :gave(utensil, to)
 }
 
 pub fn Board.fold(edit self, seat: Seat, changed_a_card: Bool) -> Outcome {

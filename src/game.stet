@@ -18,7 +18,12 @@ pub type Game {
   rng: Rng,                    // decides where a used card goes in the deck
 }
 
-pub type Move = request(Utensil) | eat(Dish) | wait | fold(given_up: Dish?)
+pub type Move =
+  | request(Utensil)
+  | eat(Dish)
+  | give(utensil: Utensil, to: Seat?)  // `to` is none for a name that isn't at the dinner.
+  | wait
+  | fold(given_up: Dish?)
 
 pub type Refusal =
   | not_your_turn
@@ -27,6 +32,9 @@ pub type Refusal =
   | holds_every_copy(Utensil)
   | no_card(Dish)
   | not_equipped(Dish)
+  | no_such_diner
+  | no_utensil(Utensil)
+  | jumps_queue(Utensil)
 
 // What a move did, which everyone may know.
 pub data Report { seat: Seat, outcome: Outcome }
@@ -76,11 +84,18 @@ pub fn View.refusal(self, move: Move) -> Refusal? {
   if @to_move != @seat { return :not_your_turn }
   is_queuing = @board.cutlery.is_waiting(@seat)
   match move {
-    :request(_) | :eat(_) if is_queuing => :in_a_queue
+    :request(_) | :eat(_) | :give(_, _) if is_queuing => :in_a_queue
     :wait | :fold(_) if not is_queuing => :not_in_a_queue
     :request(utensil) => {
       held = @board.cutlery.supply(utensil).held[@seat]
       if held == utensil.copies { :holds_every_copy(utensil) } else { none }
+    }
+    :give(_, none) => :no_such_diner
+    :give(utensil, some(to)) => {
+      supply = @board.cutlery.supply(utensil)
+      if to == @seat { return :no_such_diner }
+      if supply.held[@seat] == 0 { return :no_utensil(utensil) }
+      if supply.would_jump_queue(to) { :jumps_queue(utensil) } else { none }
     }
     :eat(dish) | :fold(some(dish)) if not @cards.has(dish) => :no_card(dish)
     :eat(dish) if not @board.cutlery.is_equipped(@seat, dish) => :not_equipped(dish)
@@ -97,6 +112,14 @@ pub fn Game.play(edit self, seat: Seat, move: Move) -> Report fails Refusal {
         not was_queuing and (old @board).cutlery.supply(utensil).held[seat] < utensil.copies
       :eat(dish) => not was_queuing and (old @cards)[seat].has(dish) and every utensil: Utensil {
         (old @board).cutlery.supply(utensil).held[seat] >= dish.needs(utensil)
+      }
+      :give(_, none) => false
+      :give(utensil, some(to)) => {
+        supply = (old @board).cutlery.supply(utensil)
+        not was_queuing
+          and to != seat
+          and supply.held[seat] > 0
+          and (supply.queue.is_empty() or supply.queue[0] == to)
       }
       :wait | :fold(none) => was_queuing
       :fold(some(dish)) => was_queuing and (old @cards)[seat].has(dish)
@@ -125,14 +148,14 @@ pub fn Game.play(edit self, seat: Seat, move: Move) -> Report fails Refusal {
     @board.tokens.sum() == (old @board).tokens.sum() + reward(result.outcome)
   }
 
-  // Nobody loses a token but by their own wait or jam, and a fold is free for everyone.
+  // Nobody loses a token but by their own wait or jam, and a fold or a gift is free for everyone.
   claim every other in 0..seat_count {
     if @board.tokens[other] < (old @board).tokens[other] {
       succeeds and other == seat and (move is :wait or result.outcome is :jammed(_, _, _))
     }
   }
 
-  claim if move is :fold(_) { @board.tokens == (old @board).tokens }
+  claim if move is :fold(_) | :give(_, _) { @board.tokens == (old @board).tokens }
 
   // A wait is remembered until that diner's next request, which is the only way into a queue.
   claim if succeeds {
@@ -162,6 +185,7 @@ pub fn Game.play(edit self, seat: Seat, move: Move) -> Report fails Refusal {
       @replace_card(seat, dish)
       @board.eat(seat, dish)
     }
+    :give(utensil, to) => @board.give(seat, utensil, to else panic("the gift is for nobody"))
     :wait => @board.wait(seat)
     :fold(given_up) => {
       if given_up is some(dish) { @replace_card(seat, dish) }
@@ -178,6 +202,8 @@ spec fn is_outcome_of(move: Move, outcome: Outcome, before: Board, seat: Seat) -
     :request(utensil) => not before.cutlery.is_waiting(seat)
       and answers(outcome, utensil, jam_after(before.cutlery, seat, utensil))
     :eat(dish) => outcome is :ate(eaten, _) and eaten == dish
+    :give(utensil, to) =>
+      outcome is :gave(given, recipient) and given == utensil and to == recipient
     :wait => outcome is :waited(_, _)
     :fold(given_up) => outcome is :folded(changed, _) and changed == (given_up is not none)
   }

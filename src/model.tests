@@ -1,7 +1,7 @@
 // Plays whole games beside a slow, plain model of the spec. The model follows each physical
 // utensil, and finds a jam by trying every order of meals. It calls none of the game's rules.
 import random
-import ./game { Game, Move }
+import ./game { Game, Move, View }
 import ./house
 import ./menu { Dish, Utensil }
 import ./seat { Seat, all_seats }
@@ -69,6 +69,11 @@ fn Model.play(edit self, seat: Seat, move: Move) -> List<Seat> {
       @line.push((seat, kind))
       @serve()
     }
+    :give(kind, to) => {
+      at = @pieces.find(Piece { kind, holder: seat }) else panic("the diner doesn't hold one")
+      @pieces[at].holder = to
+      @line.retain(entry => to != entry.0 or kind != entry.1)
+    }
     :wait => @pay_holders(seat, @wanted(seat) else panic("the diner isn't in a queue"))
     :fold(_) => @put_down(seat)
   }
@@ -106,6 +111,20 @@ fn Model.moves(self, seat: Seat, cards: [Dish]) -> List<Move> {
   moves
 }
 
+fn Model.gifts(self, seat: Seat) -> List<Move> {
+  if @wanted(seat) is not none { return [] }
+
+  var gifts = List<Move>()
+  for kind in Utensil.all.filter(each => @count(seat, each) > 0) {
+    match @line.first_where(entry => entry.1 == kind) {
+      some((next, _)) => gifts.push(:give(kind, next))
+      none => for to in all_seats.filter(other => other != seat) { gifts.push(:give(kind, to)) }
+    }
+  }
+
+  gifts
+}
+
 fn Model.house_move(self, seat: Seat, wanted: Utensil) -> Move {
   has_waited = @history.last_where(entry => entry.0 == seat) is some((_, :wait))
   paid = all_seats.count(other => other != seat and @count(other, wanted) > 0)
@@ -123,8 +142,18 @@ fn expect_same(game: Game, model: Model) {
   }
 }
 
+// No gift is allowed but the model's, and the house makes none.
+fn expect_same_gifts(view: View, gifts: [Move]) {
+  expect house.choose(view) is not :give(_, _)
+  for kind in Utensil.all {
+    for to in all_seats {
+      expect (view.refusal(:give(kind, to)) is none) == gifts.has(:give(kind, to))
+    }
+  }
+}
+
 // Plays a game at random in both, and returns how many jams it had.
-fn compare_game(seed: Int) -> Int {
+fn compare_game(seed: Int, has_gifts: Bool = false) -> Int {
   var rng = random.new(seed), model = Model(), jams = 0
   var game = Game.new(edit rng)
   for turn in 0..100 {
@@ -135,7 +164,13 @@ fn compare_game(seed: Int) -> Int {
       expect house.choose(game.view(seat)) == model.house_move(seat, kind)
     }
 
-    move = rng.choice(model.moves(seat, game.view(seat).cards)) else panic("a diner has no move")
+    var moves = model.moves(seat, game.view(seat).cards)
+    if has_gifts {
+      expect_same_gifts(game.view(seat), model.gifts(seat))
+      moves.append(model.gifts(seat))
+    }
+
+    move = rng.choice(moves) else panic("a diner has no move")
     named: List<Seat> = match game.play(seat, move).outcome {
       :jammed(_, stuck, _) => all_seats.filter(diner => stuck[diner])
       else => []
@@ -154,4 +189,10 @@ test "random games agree with the model, through many jams" {
   var jams = 0
   for seed in 0..200 { jams += compare_game(seed) }
   expect jams > 500
+}
+
+test "random games with gifts agree with the model, in which no gift leaves anyone stuck" {
+  var jams = 0
+  for seed in 0..100 { jams += compare_game(seed, has_gifts: true) }
+  expect jams > 100
 }

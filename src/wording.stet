@@ -87,6 +87,7 @@ pub fn report(move: Report, names: [Text]) -> Text {
         """
       with_handovers(verdict, handovers, names)
     }
+    :gave(utensil, to) => ["{name} gives a {utensil.name} to {names[to]}."]
     :waited(utensil, paid) => {
       amount = if paid.count(is_paid => is_paid) > 1 { "1 each" } else { "1" }
       ["{name} waits for a {utensil.name}, and pays {amount} to {members(paid, names)}."]
@@ -142,6 +143,7 @@ fn diner_row(view: View, seat: Seat, name: Str) -> List<Text> {
   ]
 }
 
+// Gifts are left out, since they would make it too long.
 fn prompt(view: View) -> Text {
   var moves = List<Move>()
   for dish in view.cards { moves.push_unique(:eat(dish)) }
@@ -156,6 +158,7 @@ fn command_for(move: Move) -> Text {
   match move {
     :eat(dish) => "eat {dish.name}"
     :request(utensil) => "request {utensil.name}"
+    :give(utensil, _) => "give {utensil.name} NAME"
     :wait => "wait"
     :fold(none) => "fold"
     :fold(some(dish)) => "fold {dish.name}"
@@ -172,6 +175,9 @@ pub fn refusal(reason: Refusal) -> Text {
     :holds_every_copy(utensil) => "Sorry, you already hold every {utensil.name}."
     :no_card(dish) => "Sorry, you have no {dish.name} card."
     :not_equipped(dish) => "Sorry, {dish.name} needs {utensils(utensil => dish.needs(utensil))}."
+    :no_such_diner => "Sorry, nobody else at your dinner has that name."
+    :no_utensil(utensil) => "Sorry, you have no {utensil.name}."
+    :jumps_queue(utensil) => "Sorry, someone else is next in the queue for a {utensil.name}."
   }
 }
 
