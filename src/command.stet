@@ -5,7 +5,15 @@ import ./venue { Venue }
 
 const max_name_size = 16
 
-pub type Command = join(name: Text, venue: Venue) | start | play(Move) | look | menu | help | quit
+pub type Command =
+  | join(name: Text, venue: Venue)
+  | start
+  | play(Move)
+  | give(utensil: Utensil, name: Text)  // This becomes a move once the name's seat is known.
+  | look
+  | menu
+  | help
+  | quit
 
 // Why a line isn't a command. The advice never quotes the line.
 pub data Mistake { advice: Text }
@@ -26,6 +34,10 @@ pub fn parse(line: [u8]) -> Command fails Mistake {
     }
     ["eat", word] if Dish.from_name(word) is some(dish) => :play(:eat(dish))
     ["eat", ..] => fail Mistake { advice: "say 'eat DISH', with the dish on one of your cards" }
+    ["give", word, name] if Utensil.from_name(word) is some(utensil) and is_name(name) => {
+      :give(utensil, capitalized(name))
+    }
+    ["give", ..] => fail Mistake { advice: "say 'give UTENSIL NAME', such as 'give fork Kant'" }
     [word] if Utensil.from_name(word) is some(utensil) => :play(:request(utensil))
     ["wait"] => :play(:wait)
     ["fold"] => :play(:fold(none))
@@ -55,6 +67,9 @@ expect parse("join ann\tOak2 ") == :join("Ann", :named("oak2"))
 expect parse("request\tspoon") == :play(:request(:spoon))
 expect parse("spoon") == :play(:request(:spoon))
 expect parse("eat crab") == :play(:eat(:crab))
+expect parse("Give FORK kANT") == :give(:fork, "Kant")
+expect parse("give fork spoon") == :give(:fork, "Spoon")
+expect parse("give fork {"a".repeat(17)}") fails _
 expect parse("Wait") == :play(:wait)
 expect parse("fold") == :play(:fold(none))
 expect parse("FOLD Crab") == :play(:fold(:crab))
@@ -69,7 +84,10 @@ expect parse(
 expect parse(each("join a! oak", "join ann o\u{1b}k", "join ann é")) fails _
 
 test "no line makes the parser panic" (rest: List<u8>) {
-  _ = parse(concat([each("", "join ", "join ann ", "eat ", "fold ").bytes, rest])) catch _ {
+  _ = parse(concat([
+    each("", "join ", "join ann ", "eat ", "fold ", "give ", "give fork ").bytes,
+    rest,
+  ])) catch _ {
     return
   }
 }

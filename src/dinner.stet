@@ -121,6 +121,16 @@ pub fn Dinner.guests(self) -> List<GuestId> {
   @diners.filter_map(diner => diner.guest)
 }
 
+pub fn Dinner.seat_named(self, name: Str) -> Seat? {
+  claim if result is some(seat) {
+    @diners[seat].name == name
+  } else {
+    every seat in 0..seat_count { @diners[seat].name != name }
+  }
+
+  all_seats.first_where(seat => @diners[seat].name == name)
+}
+
 pub spec fn Dinner.has_guest(self, guest: GuestId) -> Bool {
   @diners.any(diner => diner.guest == guest)
 }

@@ -6,6 +6,7 @@ import shared_state { SharedState, Table, Tx, Visitor }
 import tasks
 import ./dinner { Diner, Dinner, GuestId, Message }
 import ./game { Move }
+import ./menu { Utensil }
 import ./seat { seat_count }
 import ./venue { Venue }
 import ./wording
@@ -161,6 +162,13 @@ pub fn Hall.play(edit self, edit tx: Tx, guest: GuestId, move: Move) {
   }
 
   @follow_up(edit tx, id, messages)
+}
+
+pub fn Hall.give(edit self, edit tx: Tx, guest: GuestId, utensil: Utensil, name: Str) {
+  claim stays_in_company(guest, old self, self)
+
+  :dining(id) = @guests.at(guest).place else return @tell_place(edit tx, guest)
+  @play(edit tx, guest, :give(utensil, @dinners.at(id).seat_named(name)))
 }
 
 pub fn Hall.overdue_dinners(self) -> List<DinnerId> {

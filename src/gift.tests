@@ -1,0 +1,135 @@
+// Giving a utensil, as players meet it on the real main.
+import server/scenarios { checkpoint }
+import ./main { receive, send, with_server }
+import ./players { Party, expect_all_read, letters, party_after, wait_until }
+
+// After this, A and D hold a fork each, B and E a spoon each, and C a nutcracker.
+const opening = "fork spoon nutcracker fork spoon"
+
+fn Party.gift(self, utensil: Str, to: Str) -> Text { "give {utensil} {@name(to)}" }
+
+// Makes a gift as the next move, and returns what each seat then reads.
+fn Party.give(edit self, utensil: Str, to: Str) -> List<Text> {
+  giver = letters[@turns % 5]
+  told = @move(@gift(utensil, to))
+  expect_all_read(told, ["{giver} gives a {utensil} to {to}."])
+  told
+}
+
+// What each seat holds in a scene.
+fn hands(scene: Str) -> List<Text> {
+  scene.lines().filter_map(line => "{try line.cut_text(" holds ").1}")
+}
+
+test "a gift moves a utensil and uses a turn, and changes no tokens or cards" with scenarios {
+  with_server(() => {
+    var party = party_after("")
+    dealt = letters.map(letter => party.cards(letter))
+    party.play(opening)
+    told = party.move("GIVE Fork {party.name("B").upper_ascii()}")
+    expect_all_read(told, ["A gives a fork to B."])
+    expect hands(told[1])[..2] == ["nothing", "1 fork and 1 spoon"]
+    expect told[1].contains("\nOn the table: 1 fork and 1 nutcracker\n")
+    expect party.tokens() == "20 20 20 20 20"
+    expect letters.map(letter => party.cards(letter)) == dealt
+
+    prompt = told[1].cut_text("Your turn: ").1 else panic("it isn't B's turn")
+    expect not prompt.contains("give")
+    expect prompt.contains("eat trifle") == dealt[1].has("trifle")
+  })
+}
+
+test "a diner with two forks gives just one, and may be given it back" with scenarios {
+  with_server(() => {
+    var party = party_after("{opening} fork")
+    for (utensil, to) in [("spoon", "C"), ("nutcracker", "E"), ("fork", "E")] {
+      _ = party.give(utensil, to)
+    }
+
+    party.play("nutcracker")
+    expect hands(party.give("fork", "B")[1])
+      == ["1 fork", "1 fork", "1 spoon", "nothing", "1 fork, 1 spoon and 2 nutcrackers"]
+    expect hands(party.give("fork", "A")[2])[..2] == ["2 forks", "nothing"]
+  })
+}
+
+test "a diner in a queue can be given another utensil, but can't give one" with scenarios {
+  with_server(() => {
+    var party = party_after("{opening} spoon nutcracker")
+    scene = party.give("nutcracker", "A")[3]
+    expect hands(scene)[0] == "1 fork and 1 nutcracker"
+    expect scene.contains("\nQueue for a spoon: A\n")
+
+    _ = party.give("fork", "C")
+    party.play("fork")
+    for line in [party.gift("fork", "B"), "give spoon zed"] {
+      expect party.say("A", line) == "Sorry, you're in a queue. Say 'wait' or 'fold'.\n"
+    }
+
+    expect_all_read(party.move("wait"), ["A waits for a spoon, and pays 1 each to B and E."])
+  })
+}
+
+test "the first refusal that applies is given to the giver alone, and costs no turn"
+    with scenarios {
+  with_server(() => {
+    party = party_after(opening)
+    advice = "Sorry, say 'give UTENSIL NAME', such as 'give fork Kant'.\n"
+    two_names = "{party.gift("fork", "B")} {party.name("C")}"
+    for line in [two_names, "give", "give fork", party.gift("knife", "B"), "give fork b!"] {
+      for letter in ["A", "B"] { expect party.say(letter, line) == advice }
+    }
+
+    for line in [party.gift("fork", "A"), party.gift("spoon", "A"), "give spoon zed"] {
+      expect party.say("A", line) == "Sorry, nobody else at your dinner has that name.\n"
+    }
+
+    expect party.say("A", party.gift("spoon", "B")) == "Sorry, you have no spoon.\n"
+    expect party.say("B", "give spoon zed") == "Sorry, it isn't your turn.\n"
+    for letter in letters { expect party.read(letter) == "" }
+    scene = party.say("B", "look")
+    expect scene.ends_with("It's A's turn.\n") and hands(scene)[0] == "1 fork"
+
+    _ = receive("new")
+    expect send("new", "give\n") == advice
+    expect send("new", "give fork ann\n") == "Sorry, you have no seat. Say 'join NAME' first.\n"
+    expect send("new", "join zed\ngive fork ann\n").contains("dinner hasn't begun")
+
+    // A name at another dinner is no better than one that nobody has.
+    _ = send("new", "start\n")
+    expect party.say("A", "give fork zed") == "Sorry, nobody else at your dinner has that name.\n"
+  })
+}
+
+test "the house eats with what it's given for a player who has left" with scenarios {
+  with_server(() => {
+    var party = party_after("{opening} fork")
+    _ = party.say("A", "quit")
+    for (giver, utensil) in [("B", "spoon"), ("C", "nutcracker"), ("D", "fork")] {
+      expect party.say(giver, party.gift(utensil, "A"))
+        .contains("{giver} gives a {utensil} to A.\n")
+    }
+
+    began = checkpoint().at
+    expect party.say("E", party.gift("spoon", "A")).ends_with("E gives a spoon to A.\n")
+    expect hands(party.say("E", "look"))[0] == "3 forks, 2 spoons and 1 nutcracker"
+    wait_until(began, 1s)
+    expect party.read("E").starts_with("A eats ")
+    expect party.say("E", "look").contains("On the table: 3 forks, 2 spoons and 2 nutcrackers\n")
+  })
+}
+
+test "one of the house's philosophers can be given a utensil" with scenarios {
+  with_server(() => {
+    var text = send("ann", "join ann\nstart\n")
+    while not text.contains("Ann gives a fork to Kant.") {
+      expect not text.contains("Dinner is over.")
+
+      // At most one of these is accepted, so she asks for a fork until she has one to give.
+      text = send("ann", "give fork KANT\nfork\nwait\n")
+    }
+
+    row = send("ann", "look\n").lines().first_where(line => line.starts_with("  Kant "))
+    expect row is some(shown) and shown.contains(" fork")
+  })
+}
