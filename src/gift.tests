@@ -1,4 +1,5 @@
 // Giving a utensil, as players meet it on the real main.
+import tasks
 import server/scenarios { checkpoint }
 import ./main { receive, send, with_server }
 import ./players { Party, expect_all_read, letters, party_after, wait_until }
@@ -131,5 +132,58 @@ test "one of the house's philosophers can be given a utensil" with scenarios {
 
     row = send("ann", "look\n").lines().first_where(line => line.starts_with("  Kant "))
     expect row is some(shown) and shown.contains(" fork")
+  })
+}
+
+test "a utensil that people are queuing for can only be given to the first of them" with scenarios {
+  with_server(() => {
+    var party = party_after("spoon spoon spoon spoon fork")
+    for letter in ["B", "D", "E"] {
+      expect party.say("A", party.gift("spoon", letter))
+        == "Sorry, someone else is next in the queue for a spoon.\n"
+    }
+
+    for letter in letters { expect party.read(letter) == "" }
+    scene = party.give("spoon", "C")[1]
+    expect hands(scene) == ["nothing", "1 spoon", "1 spoon", "nothing", "1 fork"]
+    expect scene.contains("\nQueue for a spoon: D\n")
+
+    // C has an ordinary turn, and D now pays C in place of A.
+    party.play("fork fork")
+    expect_all_read(party.move("wait"), ["D waits for a spoon, and pays 1 each to B and C."])
+    expect party.say("E", party.gift("spoon", "A")) == "Sorry, you have no spoon.\n"
+  })
+}
+
+test "a gift can't complete a jam" with scenarios {
+  with_server(() => {
+    // A has the nutcrackers and B has a spoon, and each is queuing for what the other has. C has
+    // the only spoon that could free them.
+    var party = party_after("nutcracker spoon spoon fork fork nutcracker nutcracker fork fork fork")
+    party.play("spoon wait")
+    expect party.say("C", party.gift("spoon", "B"))
+      == "Sorry, someone else is next in the queue for a spoon.\n"
+    _ = party.give("spoon", "A")
+    expect party.tokens() == "21 19 20 20 20"
+  })
+}
+
+test "a gift that races the clock and its recipient's leaving is made once, or not at all"
+    with scenarios {
+  with_server(() => {
+    var party = party_after("fork spoon nutcracker fork")
+    began = checkpoint().at
+    party.play("spoon")
+    wait_until(began, each(59_950ms, 60s, 60_050ms, 60_100ms, 60_150ms))
+
+    gift = party.gift("fork", "C")
+    lines: List<(Text, Text)> = [("A", "{gift}\n{gift}"), ("C", "quit"), ("D", gift)]
+    told = simulate(only: [], () => tasks.map(lines, ((letter, line)) => party.say(letter, line)))
+    was_late = told[0].contains("A is lost in thought")
+    expect told[0].count("Sorry, it isn't your turn.") == 1 + Int(was_late)
+    expect told[2].count("Sorry, it isn't your turn.") == 1
+    expect party.read("E").count(" gives ") == Int(not was_late)
+    expect hands(party.say("E", "look"))[2]
+      == if was_late { "1 nutcracker" } else { "1 fork and 1 nutcracker" }
   })
 }
