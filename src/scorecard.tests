@@ -35,6 +35,15 @@ fn Scorecard.is_stuck(self, name: Str, links_left: Int = 5) -> Bool {
   links_left == 0 or holders.all(piece => @is_stuck(piece.0, links_left - 1))
 }
 
+// The prompt has no gifts, so on an ordinary turn the player works out which they could make.
+fn Scorecard.gifts(self) -> List<Text> {
+  if @offer.is_empty() or @line.any(entry => entry.0 == @player) { return [] }
+  @pieces.filter(piece => piece.0 == @player).flat_map(((_, kind)) => {
+    others = @seats.filter(name => name != @player and name == (@queue(kind).first() else name))
+    others.map(name => "give {kind} {name}")
+  })
+}
+
 fn Scorecard.put_down(edit self, name: Str, earned: Int) {
   @tokens_of(name) += earned
   @pieces.retain(piece => piece.0 != name)
@@ -55,7 +64,7 @@ fn Scorecard.read(edit self, text: Str) {
 }
 
 fn Scorecard.record(edit self, words: [Str]) {
-  if words is [name, "takes" | "queues" | "asks" | "eats" | "waits" | "folds", ..] {
+  if words is [name, "takes" | "queues" | "asks" | "eats" | "gives" | "waits" | "folds", ..] {
     expect name == @to_move()
     @turns += 1
   }
@@ -68,6 +77,11 @@ fn Scorecard.record(edit self, words: [Str]) {
       expect @queue(kind).size == number(place)
     }
     [name, "eats", _, "earns", worth, ..] => @put_down(name, number(worth))
+    [name, "gives", "a", kind, "to", recipient] => {
+      at = @pieces.find((name, kind)) else panic("the giver didn't hold one")
+      @pieces[at].0 = recipient
+      @line.retain(entry => entry != (recipient, kind))
+    }
     [name, "folds", ..] => @put_down(name, 0)
     [name, "is", "fined", fine, ..] => @put_down(name, -number(fine))
     [name, "is", "next", "in", "the", "queue", "gets", "a", kind] => {
@@ -135,13 +149,14 @@ fn Scorecard.check_row(edit self, name: Str, tokens: Int, hand: [Str]) {
 }
 
 // Returns all that the first player read.
-fn follow_dinner(names: [Text], seed: Int) -> Text {
+fn follow_dinner(names: [Text], seed: Int, has_gifts: Bool) -> Text {
   var rng = random.new(seed), cards = names.map(player => Scorecard { player }), transcript = ""
   for edit card in cards { card.read(send(card.player, "join {card.player}\n")) }
   if names.size < 5 { cards[0].read(send(names[0], "start\n")) }
 
   while not cards.all(card => card.is_over) {
     for edit card in cards {
+      if has_gifts { card.offer.append(card.gifts()) }
       move = rng.choice(replace(edit card.offer, []))
       text = if move is some(line) { send(card.player, "{line}\n") } else { receive(card.player) }
       card.read(text)
@@ -160,12 +175,17 @@ fn follow_dinner(names: [Text], seed: Int) -> Text {
 test "what players are told adds up to the tables and the winners that they're shown"
     with scenarios {
   with_server(() => {
+    has_gifts = each(false, true)
     var transcript = ""
     for seed, size in [5, 5, 4, 3, 2, 1] {
-      transcript.add(follow_dinner(List.filled_by(size, at => "P{seed}x{at}"), seed))
+      transcript.add(follow_dinner(List.filled_by(size, at => "P{seed}x{at}"), seed, has_gifts))
     }
 
-    for kind in kinds { expect transcript.contains("gets a {kind}") }
+    for kind in kinds {
+      expect transcript.contains("gets a {kind}")
+      expect transcript.contains("gives a {kind}") == has_gifts
+    }
+
     for words in ["JAM!", " eats ", "pays 1 each", " folds, ", "changes a card", "Queue for a"] {
       expect transcript.contains(words)
     }

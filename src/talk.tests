@@ -19,11 +19,14 @@ fn Hall.undergo(edit self, event: Event) {
 pub fn say(edit hall: Hall, guest: GuestId, line: Str) { hall.undergo(:says(guest, line)) }
 
 fn any_line(edit rng: Rng) -> Text {
-  lines: List<Text> = match rng.below(11) {
+  lines: List<Text> = match rng.below(12) {
     0 => ["look", "look", "menu", "help", "start", "join zed", "join zed oak", "mneu"]
     1 | 2 => Utensil.all.map(utensil => "request {utensil.name}")
     3 => ["wait", "fold"]
     4 | 5 => Dish.all.map(dish => "fold {dish.name}")
+    6 => ["p0", "p1", "p2", "plato", "zed"].flat_map(name => {
+      Utensil.all.map(utensil => "give {utensil.name} {name}")
+    })
     else => Dish.all.map(dish => "eat {dish.name}")
   }
 
@@ -107,6 +110,8 @@ test "nothing that a guest reads depends on the deck or on anyone else's cards" 
     " eats ",
     "JAM!",
     " gets a ",
+    "P0 gives a ",
+    "P1 gives a ",
     " and pays ",
     " folds, ",
     "P0 changes a card.",
@@ -120,8 +125,11 @@ test "nothing that a guest reads depends on the deck or on anyone else's cards" 
     "you're in a queue",
     "you aren't in a queue",
     "you already hold every",
-    "you have no",
+    "you have no crab card",
     "Sorry, crab needs",
+    "nobody else at your dinner",
+    "you have no fork.",
+    "someone else is next",
   ] {
     expect compared.contains(words)
   }
