@@ -12,8 +12,8 @@ nothing is saved.
 
 ## How to play
 You have two secret dish cards and 20 patience tokens. The most tokens after 20 rounds wins. On your
-turn you have to request or eat, and after 60 seconds the house moves for you. In a queue you have
-to wait or fold instead, and get 20 seconds.
+turn you have to request, eat or give, and after 60 seconds the house moves for you. In a queue you
+have to wait or fold instead, and get 20 seconds.
 
 | Say | To |
 |-|-|
@@ -22,6 +22,7 @@ to wait or fold instead, and get 20 seconds.
 | `start` | Begin now, with the house's philosophers in the empty seats. |
 | `request fork`, or just `fork` | Take a utensil, or join its queue if none is free. |
 | `eat lobster` | Earn a card's tokens if you hold what it needs. You put everything down and draw a card. |
+| `give fork Kant` | Hand one of your utensils to another diner. It uses your turn, and costs and earns nothing. |
 | `wait` | Keep your place in a queue, and pay one token to every other diner who holds what you want. |
 | `fold` | Leave a queue and put everything down, at no cost. |
 | `fold lobster` | Fold, and swap that card for a new one. It earns nothing, and nobody sees either card. |
@@ -31,6 +32,11 @@ to wait or fold instead, and get 20 seconds.
 A table's name, like your own, is 1 to 16 of a-z and 0-9. There's no password and no list of tables.
 Anyone who knows a table's name can join it, so choose one that's hard to guess. Once your dinner
 begins, the name is free for a new party.
+
+You can give to anyone else at your dinner, including the house's philosophers, who use what they're
+given but never give. Nobody is asked first, and a diner who is queuing for something else goes on
+queuing. A gift can't jump a queue: while anyone is queuing for a fork, you can only give a fork to
+the diner at the front, who then leaves the queue.
 
 If your request leaves a group that no order of meals could free, you pay for the jam:
 

@@ -16,10 +16,12 @@ pub fn help(turn_time: Duration, queue_turn_time: Duration) -> Text {
     You have two secret dish cards, and start with {starting_tokens} patience tokens.
     Whoever has the most tokens after {round_count} rounds wins.
 
-    On your turn you have {turn_time.seconds()} seconds to do one of two things. You can't pass.
-      request UTENSIL  Take one, or queue if none is free. 'fork' alone works too.
-      eat DISH         If you hold what your card needs, earn its tokens, put
-                       everything down, and draw a new card.
+    On your turn you have {turn_time.seconds()} seconds to do one of three things. You can't pass.
+      request UTENSIL    Take one, or queue if none is free. 'fork' alone works too.
+      eat DISH           If you hold what your card needs, earn its tokens, put
+                         everything down, and draw a new card.
+      give UTENSIL NAME  Hand one of yours to another diner, at no cost. If there's
+                         a queue for it, only to the diner at the front.
 
     In a queue, you have {queue_turn_time.seconds()} seconds to do one of these instead.
       wait             Keep your place, and pay 1 token to every other diner who
