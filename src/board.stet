@@ -163,6 +163,12 @@ pub fn Board.give(edit self, seat: Seat, utensil: Utensil, to: Seat) -> Outcome 
   claim @tokens == old @tokens
 
   @cutlery.give(seat, utensil, to)
+  prove every group: Group {
+    if is_stuck(@cutlery, group) { group == nobody }
+  } by {
+    jam.diner_gives(old @cutlery, @cutlery, seat, utensil, to, group)
+  }
+
   :gave(utensil, to)
 }
 

@@ -2,7 +2,7 @@
 //
 // A ring of diners who wait for each other isn't enough, since someone outside the ring may hold
 // another copy of what they want.
-import ./cutlery { Cutlery, is_given_up, only_adds_to }
+import ./cutlery { Cutlery, is_gift, is_given_up, only_adds_to }
 import ./menu { Utensil }
 import ./seat { Seat, seat_count }
 import ./supply { Supply }
@@ -81,6 +81,30 @@ pub proof fn outsider_requests(before: Cutlery, after: Cutlery, seat: Seat, grou
   require only_adds_to(before, after, seat)
 
   claim if not group[seat] { is_stuck(after, group) == is_stuck(before, group) }
+}
+
+// A gift gets no group stuck, and frees none that the giver isn't in. If anyone was waiting for the
+// utensil, its new holder has just left that queue, and so can finish.
+pub proof fn diner_gives(
+  before: Cutlery,
+  after: Cutlery,
+  seat: Seat,
+  utensil: Utensil,
+  to: Seat,
+  group: Group,
+) {
+  require before.supply(utensil).held[seat] > 0 and is_gift(before, after, seat, utensil, to)
+
+  claim if is_stuck(after, group) { is_stuck(before, group) }
+  claim if is_stuck(before, group) and not group[seat] { is_stuck(after, group) }
+
+  spec was = before.supply(utensil)
+  spec now = after.supply(utensil)
+  prove every other in 0..seat_count {
+    now.queue.has(other) == (was.queue.has(other) and other != to)
+  }
+
+  prove was.queue.is_empty() or (was.queue.has(to) and not after.is_waiting(to))
 }
 
 // Giving up utensils gets no group stuck, and frees none that the diner isn't in.

@@ -5,7 +5,7 @@ import ./jam { Group, is_stuck }
 import ./menu { Utensil }
 import ./seat { Seat, seat_count }
 
-pub type Action = request(Utensil) | finish
+pub type Action = request(Utensil) | give(utensil: Utensil, to: Seat) | finish
 
 // Whatever the diners outside the queues go on to do, in any order, a named diner stays in a queue.
 pub fn named_diner_is_never_freed(
@@ -29,6 +29,12 @@ pub fn named_diner_is_never_freed(
 
         // The named diners are all in queues, so this one is outside their group.
         proof jam.outsider_requests(before, cutlery, seat, named)
+      }
+      :give(utensil, to) => {
+        supply = cutlery.supply(utensil)
+        if supply.held[seat] == 0 or supply.would_jump_queue(to) { continue }
+        cutlery.give(seat, utensil, to)
+        proof jam.diner_gives(before, cutlery, seat, utensil, to, named)
       }
       :finish => {
         _ = cutlery.give_up_all(seat)
