@@ -4,6 +4,7 @@ part secrecy
 import random { Rng }
 import ./game { Game, Move, Refusal, same_cards, same_in_public }
 import ./house
+import ./menu { Utensil }
 import ./seat { Seat, all_seats, seat_count }
 import ./wording
 

@@ -14,6 +14,8 @@ pub fn choose(view: View) -> Move {
   // On its turn, the house's move is never refused.
   claim if view.to_move == view.seat { view.refusal(result) is none }
 
+  claim result is not :give(_, _)
+
   // In a queue, it folds exactly when it has waited and is losing by it. It never changes a card.
   claim every utensil: Utensil {
     if view.board.cutlery.supply(utensil).queue.has(view.seat) {

@@ -82,6 +82,24 @@ pub fn refusal_keeps_secrets(
   proof_only(refusal == other_refusal)
 }
 
+// Whether a gift is accepted, and why not, doesn't depend on anyone's cards, even the giver's.
+pub fn gift_keeps_secrets(
+  edit one: Dinner,
+  edit other: Dinner,
+  giver: GuestId,
+  utensil: Utensil,
+  name: Str,
+  now: MonotonicTime,
+) -> ProofOnly<Bool> fails nothing {
+  proved require identical(one.diners, other.diners) and same_in_public(one.game, other.game)
+
+  claim result
+
+  refusal = refusal_of(edit one, giver, :give(utensil, one.seat_named(name)), now)
+  other_refusal = refusal_of(edit other, giver, :give(utensil, other.seat_named(name)), now)
+  proof_only(refusal == other_refusal)
+}
+
 fn refusal_of(edit dinner: Dinner, mover: GuestId, move: Move, now: MonotonicTime) -> Refusal? {
   _ = dinner.play(mover, move, now) catch refusal { return refusal }
   none
