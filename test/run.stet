@@ -59,7 +59,7 @@ fn dine(port: net.Port, number: Int) -> Text {
   client = net.connect("127.0.0.1", port)
   say(client, "join {name_of(number)} {table_of(number)}")
 
-  var lines = streams.LineReader.new(1000)
+  var lines = streams.LineReader.new(1000), scene = List<Text>()
   while client.next_line(edit lines) {
     line = lines.line().utf8_lossy()
     if line.starts_with("Sorry") { panic("a move that was offered was refused") }
@@ -68,13 +68,25 @@ fn dine(port: net.Port, number: Int) -> Text {
       return line
     }
 
+    if line.starts_with("--- Round") { scene.clear() } else { scene.push(line) }
     if line.strip_prefix("Your turn: ") is some(offer) {
-      moves = offer.split('|').list()
+      var moves = offer.split('|').map(move => "{move}")
+      if gift_in(scene) is some(gift) { moves.push(gift) }
       say(client, moves[Random.below(moves.size)])
     }
   }
 
   panic("the server hung up during dinner")
+}
+
+// A gift that the scene allows, though its prompt doesn't offer it.
+fn gift_in(scene: [Text]) -> Text? {
+  has_fork = scene.any(line => line.contains("(you)") and line.contains(" fork"))
+  is_blocked =
+    scene.any(line => line.starts_with("Queue for a fork") or line.starts_with("Your turn: wait"))
+  if is_blocked or not has_fork { return none }
+  row = try scene.first_where(line => not line.contains("(you)"))
+  "give fork {row.trim().cut(' ').0}"
 }
 
 fn say(client: net.Conn, line: Str) { client.add("{line.pad_end(256)}\n".bytes) }
