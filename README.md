@@ -55,18 +55,19 @@ a meal. A fine has to be one that you could see coming, and a verdict mustn't gi
   released utensil goes to the front, the rest keep their order, and nobody waits for one that's on
   the table (src/supply.stet, src/cutlery.stet).
 - If nobody folded, a diner who is named in a jam would stay in a queue, whatever the diners outside
-  the queues requested or ate. Anyone who isn't named can be freed by some order of meals. Both
-  suppose that any diner outside a queue could finish a meal, whatever their cards
+  the queues requested, gave or ate. Anyone who isn't named can be freed by some order of meals.
+  Both suppose that any diner outside a queue could finish a meal, whatever their cards
   (src/jam_verdict.stet).
 - No jam is left standing. A request is fined exactly when it makes one, and the fine falls only on
   the diner who made it, who is one of those named. They leave the queue, and what they held is
   passed on just as after a meal (src/board.stet).
 - Only the seat that has the turn can move. Outside a queue, its move is accepted exactly when it
-  eats with the dish's card and utensils, or asks for a utensil of which it doesn't hold every copy.
-  In a queue, exactly when it waits or folds, and has any card that it names (src/game.stet). A
-  guest can only move for their own seat, and a refused move changes nothing, not even the clock
-  (src/dinner.stet). Matching a connection to its guest and its dinner, passing on the move that
-  was typed, and which refusal is given are only tested.
+  eats with the dish's card and utensils, asks for a utensil of which it doesn't hold every copy, or
+  gives one that it holds to another diner without jumping a queue. In a queue, exactly when it
+  waits or folds, and has any card that it names (src/game.stet). A guest can only move for their
+  own seat, and a refused move changes nothing, not even the clock (src/dinner.stet). Matching a
+  connection to its guest and its dinner, passing on the move that was typed, and which refusal is
+  given are only tested.
 - An accepted move does to the cutlery just what its report says, and the report lists every
   handover. A card that's eaten or given up is replaced, and no other card in a hand changes
   (src/game.stet). Putting a report into words, and delivering it, are only tested.
@@ -75,6 +76,13 @@ a meal. A fine has to be one that you could see coming, and a verdict mustn't gi
   fine (src/game.stet).
 - A fold changes nobody's tokens, leaves nobody stuck and keeps the others in order. What the diner
   held is passed on just as after a meal (src/board.stet, src/game.stet).
+- A gift moves one utensil from the giver's hand to the recipient's, changes nobody's tokens or
+  cards, and leaves nobody stuck. It changes no queue, except that a recipient at the front of that
+  utensil's queue leaves it (src/cutlery.stet, src/board.stet, src/game.stet). A name leads to a
+  seat with that name, if the dinner has one (src/dinner.stet). Whether a gift is accepted, and why
+  not, doesn't depend on anyone's cards (src/secrecy.stet). The house never chooses to give
+  (src/house.stet). Reading the utensil and the name from the line, and passing them on, are only
+  tested.
 - The leaders are exactly the diners whom nobody has more tokens than (src/game.stet). Announcing
   them as the winners is only tested.
 - What a dinner tells a guest doesn't depend on the deck or on anyone else's cards, apart from the
@@ -110,6 +118,8 @@ a dinner.
 - Each step of whole dinners is repeated with the hidden cards dealt again, and a guest has to read
   exactly the same (src/talk.tests).
 - Turns in a queue are played line by line, including a fold that races the clock (src/queue.tests).
+- So are gifts, including ones that meet a queue, would make a jam or race the clock
+  (src/gift.tests).
 - Deals and seats are counted for fairness over a thousand or more seeds, and no two dinners may
   share a deal (src/game.tests, src/dinner.tests, src/hall.tests).
 - People come and go at random among three tables, and a plain model says who dines together, who is
