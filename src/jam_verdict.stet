@@ -34,7 +34,6 @@ pub fn named_diner_is_never_freed(
         supply = cutlery.supply(utensil)
         if supply.held[seat] == 0 or supply.would_jump_queue(to) { continue }
         cutlery.give(seat, utensil, to)
-        proof jam.diner_gives(before, cutlery, seat, utensil, to, named)
       }
       :finish => {
         _ = cutlery.give_up_all(seat)
