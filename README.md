@@ -51,62 +51,66 @@ Secret cards don't count toward a jam: the server supposes that any diner outsid
 a meal. A fine has to be one that you could see coming, and a verdict mustn't give a card away.
 
 ## What's proved
-- Every utensil is on the table or in exactly one hand. A request joins the back of its queue, a
-  released utensil goes to the front, the rest keep their order, and nobody waits for one that's on
-  the table (src/supply.stet, src/cutlery.stet).
-- If nobody folded, a diner who is named in a jam would stay in a queue, whatever the diners outside
-  the queues requested, gave or ate. Anyone who isn't named can be freed by some order of meals.
-  Both suppose that any diner outside a queue could finish a meal, whatever their cards
-  (src/jam_verdict.stet).
-- No jam is left standing. A request is fined exactly when it makes one, and the fine falls only on
-  the diner who made it, who is one of those named. They leave the queue, and what they held is
-  passed on just as after a meal (src/board.stet).
-- Only the seat that has the turn can move. Outside a queue, its move is accepted exactly when it
-  eats with the dish's card and utensils, asks for a utensil of which it doesn't hold every copy, or
-  gives one that it holds to another diner without jumping a queue. In a queue, exactly when it
-  waits or folds, and has any card that it names (src/game.stet). A guest can only move for their
-  own seat, and a refused move changes nothing, not even the clock (src/dinner.stet). Matching a
-  connection to its guest and its dinner, passing on the move that was typed, and which refusal is
-  given are only tested.
-- An accepted move does to the cutlery just what its report says, and the report lists every
-  handover. A card that's eaten or given up is replaced, and no other card in a hand changes
-  (src/game.stet). Putting a report into words, and delivering it, are only tested.
-- Each move uses up one turn, and nobody is passed over. A diner who waits pays one token to each
-  other holder of what they want. Tokens change in no other way, but for a meal's worth and a jam's
-  fine (src/game.stet).
-- A fold changes nobody's tokens, leaves nobody stuck and keeps the others in order. What the diner
-  held is passed on just as after a meal (src/board.stet, src/game.stet).
-- A gift moves one utensil from the giver's hand to the recipient's, changes nobody's tokens or
-  cards, and leaves nobody stuck. It changes no queue, except that a recipient at the front of that
-  utensil's queue leaves it (src/cutlery.stet, src/board.stet, src/game.stet). A name leads to a
-  seat with that name, if the dinner has one (src/dinner.stet). Whether a gift is accepted, and why
-  not, doesn't depend on anyone's cards (src/secrecy.stet). The house never chooses to give
-  (src/house.stet). Reading the utensil and the name from the line, and passing them on, are only
-  tested.
-- The leaders are exactly the diners whom nobody has more tokens than (src/game.stet). Announcing
-  them as the winners is only tested.
-- What a dinner tells a guest doesn't depend on the deck or on anyone else's cards, apart from the
-  moves that are made and the card that the guest draws. Nor does it depend on which card someone
-  else gives up. That covers the whole text of the opening, `look`, a move and a departure, and the
-  reason for a refusal (src/secrecy.stet). The house does choose a move by the cards of the seat
-  that it plays. That the hall gives nothing away as it words a refusal and delivers messages, and
-  that past meals don't foretell a draw, are only tested.
-- When a dinner's clock is checked, the house makes one move if the turn's deadline has come, and
-  none before. Guests are told of that move and nothing else, and a move that the house chooses on
-  its turn is never refused (src/dinner.stet, src/house.stet). That it always finds one and makes
-  the one that it chose, setting the deadline, and checking the clock in time are only tested.
-- In a queue, the house chooses to fold exactly when that seat has waited since it joined, and would
-  pay more diners than there are others queuing for what it holds. Otherwise it chooses to wait. It
-  never chooses to give up a card (src/house.stet, src/game.stet).
-- A guest is only seated at the table that they asked for, and the guests at one dinner all asked
-  for the same one. When a guest joins, starts, looks, moves or leaves, nobody outside that party or
-  dinner is sent anything, or has their seat, party or dinner changed. The same goes for the house's
-  moves and for calling off a dinner (src/hall.stet, src/separation.stet). Reading the table's name
-  from the line, that a join or a start takes effect at all, and that no message gives away another
-  table's name are only tested.
+The proofs are about the game's rules, and the messages that are prepared for each player. For every
+rule below, the steps on either side are only tested:
+- reading a line, and carrying out that command for the right player at the right table
+- playing the move that the house chose, exactly once
+- choosing which refusal to give, wording messages correctly, and sending each to the right
+  connection
 
-A proof is about calls that return. If a bug made one panic, that would end one connection, or call
-off one dinner if it was in the house's move.
+**Utensils and jams** (src/supply.stet, src/cutlery.stet, src/jam_verdict.stet, src/board.stet)
+- Every utensil is on the table or in exactly one hand, and nobody waits for one on the table.
+- Queues are served in order. You join at the back, and a released utensil goes to the diner at the
+  front.
+- A diner who is named in a jam couldn't be freed by anything that the diners outside the queues
+  might request, give or eat. Anyone who isn't named can be freed by some order of meals. Both
+  suppose that any diner outside a queue can finish a meal, whatever their cards.
+- No jam is left standing. You're fined exactly when your own request makes one, and you're among
+  those named. You leave the queue, and what you held is passed on just as after a meal.
+
+**Moves** (src/game.stet, src/dinner.stet)
+- You can only move for your own seat, on its turn, and each move uses up one turn. That the turn
+  goes round all five seats, for 20 rounds, is only tested.
+- Outside a queue, you may eat if you have the dish's card and utensils, request a utensil unless
+  you hold every copy, or give one that you hold to another diner unless that would jump a queue. In
+  a queue, you may wait, fold, or fold and give up one of your cards. Any other move is refused, and
+  changes nothing, not even the clock.
+- A move's report says just what became of the utensils, and lists everyone who was handed one.
+- A card that's eaten or given up is replaced, and no other card in a hand changes.
+- If you wait, you pay one token to each other diner who holds what you want. Only a wait, a meal or
+  a fine changes anyone's tokens.
+- A fold leaves nobody stuck, and keeps the rest of the queue in order. What you held is passed on
+  just as after a meal.
+- A gift moves one utensil from your hand to that of the diner you named. It changes nobody's tokens
+  or cards, and leaves nobody stuck. If that diner was first in the queue for it, they leave the
+  queue. Otherwise no queue changes.
+- The winners are exactly the diners with the most tokens.
+
+**Secret cards** (src/secrecy.stet)
+- What a dinner tells you doesn't depend on the deck or on anyone else's cards, except through the
+  moves that are made and the cards that you draw. Nor does it depend on which card someone else
+  gives up. That covers all that it says at the start, for `look`, after a move and when someone
+  leaves, and its reason for refusing a move. That the rest of the server gives nothing away, and
+  that past meals don't foretell a draw, are only tested. When the house moves for you it goes by
+  your cards, so its move may hint at them.
+- Whether a gift is accepted, and why not, doesn't depend on anyone's cards.
+
+**The house** (src/house.stet, src/dinner.stet)
+- When a dinner's clock is checked, the house is asked to move if the turn's deadline has come.
+  Before that, the check changes nothing. Setting the deadline, checking in time, and that the house
+  then moves and tells the players of just that move, are only tested.
+- A move that the house chooses is always allowed. It never chooses a gift, or to give up a card.
+- In a queue, it chooses to fold if that seat has already waited there, and would pay more diners
+  than are queuing for what it holds, not counting itself. Otherwise it chooses to wait.
+
+**Tables** (src/hall.stet, src/separation.stet)
+- You're only ever seated at the table that you asked for, with players who asked for the same one.
+- When you join, start, look, move or leave, nobody outside your party or dinner gets a message, or
+  has their seat, party or dinner changed. The same goes for the house's moves and for calling off a
+  dinner. That no message gives away another table's name is only tested.
+
+The proofs don't rule out a bug that stops a command partway, with a panic. That would end one
+connection, or call off one dinner if it was in the house's move.
 
 ## What's only tested
 Also only tested are the menu's numbers, the deal, the lots for seats, how well the house plays, all
