@@ -38,3 +38,35 @@ program has none of them, but README.md's list of what's proved seemed to rule t
   move", "told of that move and nothing else").
 - A connection is sent another guest's messages, even from another table ("nobody outside that party
   or dinner is sent anything").
+
+## 2027-01-08, at 3bc529d
+**No bug found.** This review looked where the one above didn't, again on the built server:
+- 4,000 dinners in a row on the same five connections, changing tables. Nothing carried over, the
+  deals were even, no seat won much more than another, and memory stayed under 4 MB.
+- 10,000 dinners with the house at once, half of them cut off by a reset partway. In each of the
+  rest, all five seats had their 20 turns in order, and dinner took about 90 seconds. Opening and
+  dropping 10,000 dinners six times over left memory level, at about 60 MB.
+- Bursts of up to 8,000 people joining and leaving beside a waiting player, and 5,000 `help`s in one
+  write. A player who read promptly was never cut off.
+- First lines that resemble HTTP (`JOIN GET HTTP`), a line sent a byte at a time, a split CR LF at
+  the size limit, a byte order mark, and players who take the names of the house's philosophers.
+- Leaving by a reset, by half a line, by a long line, and by `quit` with more lines behind it.
+- A server with only 128 files, filled from 200 addresses. It evicted a visitor who had sent
+  nothing, and kept a seated player.
+- SIGTERM and SIGINT during 100 dinners, a server frozen past a turn's deadline with the move
+  already sent (it counted), a port in use, and bad options.
+
+### For the owner to decide
+NOTES.md names each of these rules, so none is a bug. The five questions above are still open.
+1. **Should a stranger be able to push a slow reader out of a party?** Ann said `join ann`, and read
+   steadily at 125 KB a second. A stranger kept connecting, saying `join bob` and hanging up, and
+   Ann was sent two lines each time. In three tries of three, she read `You have fallen too far
+   behind. Goodbye.` in about 4 seconds, and lost her seat. That took about 16,000 connections, on
+   the same machine.
+2. **Should anyone be able to start the open table's dinner, and leave?** A stranger sent `join x`,
+   `start` and `quit` whenever someone sat down. All 20 people who came for company were put into
+   separate dinners with the house. Unlike at a named table, there's no name to guess.
+3. **Should a player be able to change tables before dinner?** After the slip `join ann okk`, `join
+   ann oak` gets `Sorry, you're seated, but dinner hasn't begun. Wait for others, or say 'start'.`
+   Ann has to quit and connect again to reach her friends, and isn't told so. Likewise, `join mary
+   ann` leaves Mary waiting alone at a table called ann.
