@@ -41,6 +41,9 @@ program has none of them, but README.md's list of what's proved seemed to rule t
 
 ## 2027-01-08, at 3bc529d
 **No bug found.** This review looked where the one above didn't, again on the built server:
+- The two-hour limit, in real time. It came on time, and a player whose dinner began 5 seconds
+  before it kept her seat. Five silent players heard their results after 93 minutes, and then had
+  10 more.
 - 4,000 dinners in a row on the same five connections, changing tables. Nothing carried over, the
   deals were even, no seat won much more than another, and memory stayed under 4 MB.
 - 10,000 dinners with the house at once, half of them cut off by a reset partway. In each of the
