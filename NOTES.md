@@ -1,12 +1,7 @@
 # Notes
 
 ## Open questions
-- **May a gift pass over people who are queuing for that utensil?** We assume not, though the ticket
-  for `give` lists no such refusal. It would break rule 2, and could break rule 4: if Bob and Cy
-  each queue for what the other holds, giving Bob the last copy that Cy could get leaves both stuck,
-  with no request to fine. So while there's a queue for a fork, a fork can only be given to the
-  diner at its front. Allowing more would need an exception to rule 2, and a rule for gifts that
-  jam.
+None.
 
 ## Rules that must always hold
 1. Every utensil is on the table or in exactly one hand.
