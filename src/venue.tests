@@ -5,17 +5,17 @@ import ./house
 import ./main { receive, send, sit_out_dinner, with_server }
 
 // Connects, and returns the answer to a first line.
-fn enter(connection: Str, line: Str) -> Text {
+pub fn enter(connection: Str, line: Str) -> Text {
   expect receive(connection).starts_with("Welcome")
   send(connection, "{line}\n")
 }
 
-fn seated_at(table_name: Str, names: Str, missing: Int) -> Text {
+pub fn seated_at(table_name: Str, names: Str, missing: Int) -> Text {
   "Seated at table {table_name}: {names}. Wait for {missing} more, or say 'start' to let the house fill in.\n"
 }
 
 // Expects the opening of a dinner for just these people, with the house in the other seats.
-fn expect_dinner(text: Str, people: [Text]) {
+pub fn expect_dinner(text: Str, people: [Text]) {
   expect text.count("Dinner is served.") == 1
   rows = text.lines().filter(line => line.contains(" holds "))
   diners: List<Text> = rows.map(row => "{row.trim().cut(' ').0}")
