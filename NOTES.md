@@ -24,6 +24,8 @@ None.
 14. A gift moves one utensil, from my hand to that of the diner whom I named. It changes nobody's
     tokens or cards.
 15. Whether a gift is accepted tells me nothing about anyone's cards.
+16. I'm never put into a dinner of fewer than five people unless I've said `start` since I last sat
+    down.
 
 ## Other rules
 - Secret cards don't count toward a jam. It's worked out from the hands and the queues, supposing

@@ -12,7 +12,8 @@ const table_names: List<Text> = ["oak", "open"]
 data Person {
   guest: GuestId,
   name: Text = "",
-  waits_at: Text? = none,  // The open table is "".
+  waits_at: Text? = none,        // The open table is "".
+  has_said_start: Bool = false,  // since they last sat down
   dinner: Int? = none,
   names_given: List<Text> = [],
 }
@@ -46,6 +47,7 @@ fn Model.join(edit self, who: Int, name: Text, table_name: Text) -> List<Int> {
 
   @people[who].name = name
   @people[who].waits_at = table_name
+  @people[who].has_said_start = false
   if @company(who).size == 5 { @serve(who) }
   @company(who)
 }
@@ -53,6 +55,7 @@ fn Model.join(edit self, who: Int, name: Text, table_name: Text) -> List<Int> {
 fn Model.start(edit self, who: Int) -> List<Int> {
   say(edit @hall, @people[who].guest, "start")
   if @people[who].waits_at is none { return [who] }
+  @people[who].has_said_start = true
   @serve(who)
   @company(who)
 }
@@ -81,6 +84,15 @@ fn Model.end_dinner(edit self, who: Int, is_called_off: Bool) -> List<Int> {
   diners
 }
 
+// This goes by the hall's own dinners, so it holds whatever the model takes `start` to do.
+fn Model.expect_consent(self, were_dining: [Bool]) {
+  for at, person in @people {
+    if not were_dining[at] and dinner_of(@hall, person.guest) is some(dinner) {
+      expect person.has_said_start or Set.of(dinner.guests()).size == 5
+    }
+  }
+}
+
 fn Model.expect_agreement(edit self, audience: [Int]) {
   for at, person in copy @people {
     told = @hall.take_outbox(person.guest).text
@@ -105,6 +117,7 @@ test "people only meet, hear of and learn the name of the table that they asked 
   var model = Model { hall, people }
   for _ in 0..150 {
     who = rng.below(model.people.size)
+    were_dining = model.people.map(person => dinner_id_of(model.hall, person.guest) is not none)
     audience = match rng.below(12) {
       0 => model.start(who)
       1 | 2 => model.reconnect(who)
@@ -112,6 +125,7 @@ test "people only meet, hear of and learn the name of the table that they asked 
       else => model.join(who, "P{rng.below(10)}", table_names.get(rng.below(3)) else "")
     }
 
+    model.expect_consent(were_dining)
     model.expect_agreement(audience)
   }
 }
