@@ -53,9 +53,9 @@ None.
 - A diner's or a table's name is 1 to 16 of a-z and 0-9. Names and commands ignore case, and a
   table's name is shown in lower case. A diner's name need only be unique in their own party.
 - One party gathers at the open table, and one under each name that's asked for. No name leads to
-  the open table, not even `open`. Anyone in a party may `start` its dinner.
-- A table's name is free again as soon as its dinner begins or its last person leaves. Whoever then
-  joins under it begins a new party.
+  the open table, not even `open`.
+- A table's name is free again as soon as nobody is waiting there. Whoever then joins under it
+  begins a new party.
 - A named table's "Seated" lines give its name, and so does the invitation to dine again when its
   dinner ends or is called off. "Sorry, you have no seat" gives it to someone whose last seat on
   this connection was there.

@@ -19,7 +19,8 @@ have to wait or fold instead, and get 20 seconds.
 |-|-|
 | `join NAME` | Sit at the open table. Dinner begins when five are seated. |
 | `join NAME TABLE` | Sit with friends, at a table whose name you've agreed on. |
-| `start` | Begin now, with the house's philosophers in the empty seats. |
+| `start` | Say that you're ready. If everyone else seated is too, or you're alone, dinner begins, with the house's philosophers in the empty seats. |
+| `start` again | Begin with just those who are ready. The others keep their seats, and go on waiting. |
 | `request fork`, or just `fork` | Take a utensil, or join its queue if none is free. |
 | `eat lobster` | Earn a card's tokens if you hold what it needs. You put everything down and draw a card. |
 | `give fork Kant` | Hand one of your utensils to another diner. It uses your turn, and costs and earns nothing. |
@@ -30,8 +31,10 @@ have to wait or fold instead, and get 20 seconds.
 | `quit` | Leave. The house takes over your seat. |
 
 A table's name, like your own, is 1 to 16 of a-z and 0-9. There's no password and no list of tables.
-Anyone who knows a table's name can join it, so choose one that's hard to guess. Once your dinner
-begins, the name is free for a new party.
+Anyone who knows a table's name can join it. Their `start` can't begin your dinner unless you're
+ready. But a table's name can be guessed, and strangers who fill its seats begin its dinner, whoever
+is ready. So choose a name that's hard to guess. Once nobody is left waiting there, the name is free
+for a new party.
 
 You can give to anyone else at your dinner, including the house's philosophers, who use what they're
 given but never give. Nobody is asked first, and a diner who is queuing for something else goes on

@@ -25,7 +25,8 @@ type Place = foyer | gathering | dining(DinnerId)
 
 data Guest {
   place: Place = :foyer,
-  venue: Venue = :open,  // where they last sat down
+  venue: Venue = :open,    // where they last sat down
+  is_ready: Bool = false,  // whether they've said `start` since then
   moved_at: MonotonicTime,
   outbox: Outbox = Outbox {},
 }
@@ -45,6 +46,10 @@ fn move_all(edit guests: Guests, movers: [GuestId], place: Place) {
 
     guests.at_to_edit(guest).move_to(place)
   }
+}
+
+fn is_ready(guests: Guests, diner: Diner) -> Bool {
+  diner.guest is some(guest) and guests.get(guest) is some(row) and row.is_ready
 }
 
 pub type Hall {
@@ -125,9 +130,10 @@ pub fn Hall.join(edit self, edit tx: Tx, guest: GuestId, name: Str, venue: Venue
 
   @guests.at_to_edit(guest).move_to(:gathering)
   @guests.at_to_edit(guest).venue = venue
+  @guests.at_to_edit(guest).is_ready = false
   @parties.get_or_insert(venue, []).push(Diner { name, guest })
   is_full = @parties.at(venue).size == seat_count
-  if is_full { @start(edit tx, guest) } else { @announce_party(edit tx, venue) }
+  if is_full { @serve(edit tx, venue) } else { @announce_party(edit tx, venue) }
 }
 
 pub fn Hall.start(edit self, edit tx: Tx, guest: GuestId) {
@@ -136,14 +142,31 @@ pub fn Hall.start(edit self, edit tx: Tx, guest: GuestId) {
   if @guests.at(guest).place is not :gathering { return @tell_place(edit tx, guest) }
 
   venue = @guests.at(guest).venue
+  was_ready = replace(edit @guests.at_to_edit(guest).is_ready, true)
+  if was_ready or @parties.at(venue).all(diner => is_ready(@guests, diner)) {
+    return @serve(edit tx, venue)
+  }
+
+  @announce_party(edit tx, venue)
+  @tell(edit tx, guest, "Say 'start' again to begin without those who aren't ready.")
+}
+
+// Begins dinner for the whole party if it's full, and otherwise for those in it who are ready.
+fn Hall.serve(edit self, edit tx: Tx, venue: Venue) {
+  party = @parties.at(venue)
+  is_full = party.size == seat_count
+  diners = party.filter(diner => is_full or is_ready(@guests, diner))
+  others = party.filter(diner => not (is_full or is_ready(@guests, diner)))
+
   var rng = random.new(Random.bytes(8).load_le64(0))
-  dinner = Dinner.new(@parties.at(venue), edit rng, Clock.monotonic())
-  @parties.remove(venue)
+  dinner = Dinner.new(diners, edit rng, Clock.monotonic())
+  if others.is_empty() { @parties.remove(venue) } else { @parties.put(venue, others) }
   @last_id += 1
   id = DinnerId(@last_id)
   move_all(edit @guests, dinner.guests(), :dining(id))
   @deliver(edit tx, dinner.opening())
   @dinners.put(id, dinner)
+  if @parties.has(venue) { @announce_party(edit tx, venue) }
 }
 
 pub fn Hall.look(edit self, edit tx: Tx, guest: GuestId) {
@@ -225,7 +248,8 @@ fn Hall.announce_party(edit self, edit tx: Tx, venue: Venue) {
   claim only_tells(@parties.at(venue).filter_map(diner => diner.guest), old self, self)
 
   party = @parties.at(venue)
-  text = wording.party(venue, party.map(diner => diner.name))
+  ready = party.filter(diner => is_ready(@guests, diner))
+  text = wording.party(venue, party.map(diner => diner.name), ready.map(diner => diner.name))
   for guest in party.filter_map(diner => diner.guest) { @tell(edit tx, guest, text) }
 }
 

@@ -102,7 +102,9 @@ test "however a dinner is broken, calling it off frees all of its guests, and no
   guests = List.filled_by(8, _ => hall.arrive())
   for at, guest in guests {
     hall.join(edit tx, guest, "P{at}", :open)
-    if at is 2 | 5 { hall.start(edit tx, guest) }
+    if at is 2 | 5 {
+      for member in guests[at - 2..=at] { hall.start(edit tx, member) }
+    }
   }
 
   :dining(id) = hall.guests.at(guests[0]).place else panic("the guest isn't dining")

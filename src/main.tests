@@ -79,6 +79,8 @@ test "a party gathers, and a name is free again once its owner leaves" with scen
     expect receive("bob").starts_with("Seated: Bob.")
     expect send("other", "join ann\n").contains("Seated: Bob and Ann.")
     expect receive("bob").starts_with("Seated: Bob and Ann.")
+    _ = send("other", "start\n")
+    expect receive("bob").ends_with("Ready: Ann.\n")
     expect send("bob", "start\n").starts_with("Dinner is served.")
     expect receive("other").count("Your card:") == 2
     expect send("bob", "start\njoin bob\n").count("your dinner has already begun") == 2
@@ -226,7 +228,9 @@ test "a player who was quiet at the end of dinner can take up the invitation to 
 
 test "a player who has waited long for a party gets to play" with scenarios {
   with_server(() => {
-    _ = send("ann", "join ann\n")
+    _ = send("cy", "join cy\n")
+    _ = send("ann", "join ann\nstart\n")
+    close("cy")
     wait(2h - 5s)
     _ = send("bob", "join bob\nstart\n")
     wait(30s)
@@ -269,7 +273,9 @@ test "a visitor may be silent for ten minutes, and a seated player for two hours
 test "earlier silence costs no seat at dinner, and leaves just ten minutes after it"
     with scenarios {
   with_server(() => {
-    _ = send("Ann", "join ann\n")
+    _ = send("Zed", "join zed\n")
+    _ = send("Ann", "join ann\nstart\n")
+    close("Zed")
     wait(each(0s, 2h - 5s))
 
     // Nobody makes a move, so every turn of a party of five takes as long as it may.

@@ -1,7 +1,16 @@
 // Saying `start`, as players meet it on the real main.
+import tasks
 import server/scenarios
 import ./main { receive, send, with_server }
-import ./venue { enter }
+import ./venue { enter, expect_dinner, seated_at }
+
+pub const say_again = "Say 'start' again to begin without those who aren't ready.\n"
+
+pub fn seated(names: Str, missing: Int) -> Text {
+  "Seated: {names}. Wait for {missing} more, or say 'start' to let the house fill in.\n"
+}
+
+pub fn with_ready(line: Str, names: Str) -> Text { "{line.trim_end()} Ready: {names}.\n" }
 
 test "a stranger who joins, starts and quits leaves a player waiting" with scenarios {
   with_server(() => {
@@ -10,5 +19,106 @@ test "a stranger who joins, starts and quits leaves a player waiting" with scena
     _ = enter("x", "join x {table_name}\nstart\nquit")
     expect not receive("ann").contains("Dinner is served.")
     expect send("ann", "look\n").contains("dinner hasn't begun")
+  })
+}
+
+test "a stranger who says start twice dines alone" with scenarios {
+  with_server(() => {
+    _ = enter("ann", "join ann")
+    _ = enter("x", "join x")
+    _ = receive("ann")
+    line =
+      "Seated: Ann and X. Wait for 3 more, or say 'start' to let the house fill in. Ready: X.\n"
+    expect send("x", "start\n") == line + say_again
+    expect receive("ann") == line
+
+    expect_dinner(send("x", "start\n"), ["X"])
+    expect receive("ann") == seated("Ann", 4)
+    _ = send("x", "quit\n")
+    expect receive("ann") == ""
+    _ = enter("bob", "join bob")
+    expect receive("ann") == seated("Ann and Bob", 3)
+  })
+}
+
+// Ann, Bob and Cy are at oak, and only Bob isn't ready.
+fn with_two_of_three_ready(ending: fn()) {
+  with_server(() => {
+    for name in ["Ann", "Bob", "Cy"] { _ = enter(name, "join {name} oak") }
+    _ = send("Cy", "start\n")
+    for name in ["Ann", "Bob"] { _ = receive(name) }
+    line = with_ready(seated_at("oak", "Ann, Bob and Cy", 2), "Ann and Cy")
+    expect send("Ann", "start\n") == line + say_again
+    for name in ["Bob", "Cy"] { expect receive(name) == line }
+    ending()
+  })
+}
+
+// Once the speaker has said the line, the next thing that each diner reads is their dinner's
+// opening.
+fn expect_served(speaker: Str, line: Str, diners: [Text]) {
+  reply = send(speaker, "{line}\n")
+  for name in diners {
+    text = if name == speaker { reply } else { receive(name) }
+    expect text.starts_with("Dinner is served.\n") and not text.contains("Seated")
+    expect_dinner(text, diners)
+  }
+}
+
+test "the last to get ready begins dinner" with scenarios {
+  with_two_of_three_ready(() => expect_served("Bob", "start", ["Ann", "Bob", "Cy"]))
+}
+
+test "a second start begins a dinner of just those who are ready" with scenarios {
+  with_two_of_three_ready(() => {
+    expect_served("Cy", "start", ["Ann", "Cy"])
+    expect receive("Bob") == seated_at("oak", "Bob", 4)
+  })
+}
+
+test "someone leaving doesn't begin dinner, even if all the rest are ready" with scenarios {
+  with_two_of_three_ready(() => {
+    _ = send("Bob", "quit\n")
+    for name in ["Ann", "Cy"] {
+      expect receive(name) == with_ready(seated_at("oak", "Ann and Cy", 3), "Ann and Cy")
+    }
+
+    expect_served(each("Ann", "Cy"), "start", ["Ann", "Cy"])
+  })
+}
+
+test "a fifth person begins dinner, whoever is ready" with scenarios {
+  with_two_of_three_ready(() => {
+    _ = enter("Di", "join di oak")
+    for name in ["Ann", "Bob", "Cy", "Ed"] { _ = receive(name) }
+    expect_served("Ed", "join ed oak", ["Ann", "Bob", "Cy", "Di", "Ed"])
+  })
+}
+
+test "those who aren't ready keep their order" with scenarios {
+  with_server(() => {
+    for name in ["Di", "Cy", "Bob", "Ann"] { _ = enter(name, "join {name}") }
+    expect_dinner(send("Di", "start\nstart\n"), ["Di"])
+    for name in ["Cy", "Bob", "Ann"] {
+      expect receive(name).ends_with(seated("Cy, Bob and Ann", 2))
+    }
+  })
+}
+
+test "four who say start at once dine together" with scenarios {
+  with_server(() => {
+    names: List<Text> = ["Ann", "Bob", "Cy", "Di"]
+    for name in names { _ = enter(name, "join {name}") }
+    texts = simulate(only: [], () => tasks.map(names, name => send(name, "start\n")))
+    expect texts.count(text => text.contains(say_again)) == 3
+    for at, name in names { expect_dinner(texts[at] + receive(name), names) }
+  })
+}
+
+test "help explains both starts" with scenarios {
+  with_server(() => {
+    help = enter("ann", "help")
+    expect help.contains("Say that you're ready.")
+    expect help.contains("again to begin without those who aren't ready.")
   })
 }

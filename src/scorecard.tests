@@ -152,7 +152,9 @@ fn Scorecard.check_row(edit self, name: Str, tokens: Int, hand: [Str]) {
 fn follow_dinner(names: [Text], seed: Int, has_gifts: Bool) -> Text {
   var rng = random.new(seed), cards = names.map(player => Scorecard { player }), transcript = ""
   for edit card in cards { card.read(send(card.player, "join {card.player}\n")) }
-  if names.size < 5 { cards[0].read(send(names[0], "start\n")) }
+  if names.size < 5 {
+    for edit card in cards { card.read(send(card.player, "start\n")) }
+  }
 
   while not cards.all(card => card.is_over) {
     for edit card in cards {

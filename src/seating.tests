@@ -30,9 +30,9 @@ fn Model.company(self, who: Int) -> List<Int> {
   })
 }
 
-fn Model.serve(edit self, who: Int) {
+fn Model.serve(edit self, diners: [Int]) {
   @dinner_count += 1
-  for at in @company(who) {
+  for at in diners {
     @people[at].waits_at = none
     @people[at].dinner = @dinner_count
   }
@@ -48,16 +48,19 @@ fn Model.join(edit self, who: Int, name: Text, table_name: Text) -> List<Int> {
   @people[who].name = name
   @people[who].waits_at = table_name
   @people[who].has_said_start = false
-  if @company(who).size == 5 { @serve(who) }
+  if @company(who).size == 5 { @serve(@company(who)) }
   @company(who)
 }
 
 fn Model.start(edit self, who: Int) -> List<Int> {
   say(edit @hall, @people[who].guest, "start")
   if @people[who].waits_at is none { return [who] }
+  is_again = @people[who].has_said_start
   @people[who].has_said_start = true
-  @serve(who)
-  @company(who)
+  party = @company(who)
+  ready = party.filter(at => @people[at].has_said_start)
+  if is_again or ready == party { @serve(ready) }
+  party
 }
 
 fn Model.reconnect(edit self, who: Int) -> List<Int> {
@@ -118,10 +121,10 @@ test "people only meet, hear of and learn the name of the table that they asked 
   for _ in 0..150 {
     who = rng.below(model.people.size)
     were_dining = model.people.map(person => dinner_id_of(model.hall, person.guest) is not none)
-    audience = match rng.below(12) {
-      0 => model.start(who)
-      1 | 2 => model.reconnect(who)
-      3 => model.end_dinner(who, rng.chance(0.8))
+    audience = match rng.below(14) {
+      0..=2 => model.start(who)
+      3 | 4 => model.reconnect(who)
+      5 => model.end_dinner(who, rng.chance(0.8))
       else => model.join(who, "P{rng.below(10)}", table_names.get(rng.below(3)) else "")
     }
 

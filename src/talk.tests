@@ -58,7 +58,7 @@ fn compare_worlds(seed: Int, party_size: Size) -> Text {
   var party = List.filled_by(party_size, _ => hall.arrive())
   for at, guest in party { hall.undergo(:says(guest, "join p{at}")) }
   reader = party[0]
-  hall.undergo(:says(reader, "start"))
+  for guest in party { hall.undergo(:says(guest, "start")) }
 
   while dinner_of(hall, reader) is some(dinner) {
     to_move = guest_to_move(dinner)

@@ -7,7 +7,7 @@ fn dine_together(names: [Str]) -> List<GuestId> {
   shared_state.change(Shared, (state, tx) => {
     guests = names.map(_ => state.arrive())
     for at, guest in guests { state.join(edit tx, guest, names[at], :open) }
-    state.start(edit tx, guests[0])
+    for guest in guests { state.start(edit tx, guest) }
     guests
   })
 }

@@ -44,6 +44,7 @@ test "two groups who arrive in turn each dine together" with scenarios {
       expect enter("b{n}", "join b{n} elm").starts_with("Seated at table elm: B1")
     }
 
+    for name in ["b1", "b3"] { _ = send(name, "start\n") }
     for n in 1..=3 {
       expect not (receive("a{n}") + receive("b{n}")).contains("Dinner")
     }
@@ -72,7 +73,7 @@ test "three groups who all join at once each dine together" with scenarios {
   })
 }
 
-test "a friend who joins just as dinner is started either dines or begins a new party"
+test "a friend who joins just as dinner is started is either waited for or begins a new party"
     with scenarios {
   with_server(() => {
     _ = enter("ann", "join ann oak")
@@ -82,7 +83,8 @@ test "a friend who joins just as dinner is started either dines or begins a new 
     if texts[1] == seated_at("oak", "Bob", 4) {
       expect_dinner(texts[0], ["Ann"])
     } else {
-      for text in texts { expect_dinner(text, ["Ann", "Bob"]) }
+      for text in texts { expect text.contains("Ready: Ann.\n") }
+      for text in [send("bob", "start\n"), receive("ann")] { expect_dinner(text, ["Ann", "Bob"]) }
     }
   })
 }
@@ -97,6 +99,7 @@ test "a name is only taken in its own party, and a second join moves nobody" wit
 
     expect enter("bob", "join bob oak") == seated_at("oak", "Ann and Bob", 3)
     expect receive("first") == seated_at("oak", "Ann and Bob", 3)
+    _ = send("bob", "start\n")
     expect_dinner(send("first", "start\n"), ["Ann", "Bob"])
     expect send("first", "join amy elm\n").contains("Sorry, your dinner has already begun.\n")
     expect receive("second") == ""

@@ -35,20 +35,23 @@ pub fn help(turn_time: Duration, queue_turn_time: Duration) -> Text {
       join NAME        Sit at the open table. Dinner begins when five are seated.
       join NAME TABLE  Sit with friends, at a table whose name you've agreed on.
                        Anyone who knows a table's name can join it.
-      start            Begin now, with the house's philosophers in the empty seats.
+      start            Say that you're ready. If everyone else is, dinner begins,
+                       with the house's philosophers in the empty seats. Say it
+                       again to begin without those who aren't ready.
       look             See the table and your cards.
       menu             See every dish.
       quit             Leave. The house takes over your seat.
     """
 }
 
-pub fn party(venue: Venue, names: [Text]) -> Text {
+pub fn party(venue: Venue, names: [Text], ready: [Text]) -> Text {
   heading: Text = match venue {
     :open => "Seated"
     :named(table_name) => "Seated at table {table_name}"
   }
 
-  "{heading}: {listed(names)}. Wait for {seat_count - names.size} more, or say 'start' to let the house fill in."
+  readiness: Text = if ready.is_empty() { "" } else { " Ready: {listed(ready)}." }
+  "{heading}: {listed(names)}. Wait for {seat_count - names.size} more, or say 'start' to let the house fill in.{readiness}"
 }
 
 pub fn invitation(venue: Venue) -> Text { "Say '{join_command(venue)}' to dine again, or 'quit'." }
