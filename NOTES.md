@@ -26,6 +26,8 @@ None.
 15. Whether a gift is accepted tells me nothing about anyone's cards.
 16. I'm never put into a dinner of fewer than five people unless I've said `start` since I last sat
     down.
+17. I have one seat at most, at the table of my last accepted `join`. The party that I leave doesn't
+    learn where I went.
 
 ## Other rules
 - Secret cards don't count toward a jam. It's worked out from the hands and the queues, supposing

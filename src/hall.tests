@@ -160,3 +160,21 @@ test "a server's first dinner can't be foretold from its clock or its ids" {
 
   expect_variety(openings)
 }
+
+test "a guest has one seat, at the table of their last join" (joins: List<(u8, u8)>) {
+  var hall = Hall {}, tx = Tx.for_test(), asked = Map<GuestId, Venue>()
+  venues: List<Venue> = [:open, :named("oak"), :named("elm")]
+
+  // They are too few to begin a dinner, and each has a name of their own, so no join is refused.
+  guests = List.filled_by(4, _ => hall.arrive())
+  for (who, choice) in joins {
+    hall.join(edit tx, guests[who % 4], "P{who % 4}", venues[choice % 3])
+    asked[guests[who % 4]] = venues[choice % 3]
+    for guest, wanted in asked {
+      for venue in venues {
+        seats = hall.parties.get(venue)?.count(diner => diner.guest == guest) else 0
+        expect seats == if venue == wanted { 1 } else { 0 }
+      }
+    }
+  }
+}
