@@ -14,7 +14,7 @@ None.
 7. Nobody moves out of turn, or eats a dish without its card and its utensils.
 8. I only ever dine with people who asked for the same table as I did, and with the house.
 9. Nothing that someone says or does at another table starts my dinner, changes my party, or changes
-   what I read.
+   what I read, short of their joining my table.
 10. Nobody learns my table's name from the server unless they gave that name themselves.
 11. I'm never trapped in a queue: on each of my turns there I may fold. That changes nobody's
     tokens, leaves nobody stuck, and keeps the others in order.
@@ -63,7 +63,6 @@ None.
   this connection was there.
 - All tables share the server's capacity, so a crowd at others can slow a reply, or leave no room
   for a friend to connect.
-- Someone who has a seat keeps it if they say `join` again, whichever table they ask for.
 - The house sees only the cards of the seat that it's moving for, and takes a second over each move.
   It uses a late player's cards to choose their move, even though that move may give a card away.
 - A player who leaves or is disconnected can't get their seat back. A dinner ends when its last

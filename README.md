@@ -19,6 +19,7 @@ have to wait or fold instead, and get 20 seconds.
 |-|-|
 | `join NAME` | Sit at the open table. Dinner begins when five are seated. |
 | `join NAME TABLE` | Sit with friends, at a table whose name you've agreed on. |
+| `join` again | Change your table or your name, until your dinner begins. You're then last in order, and not ready. |
 | `start` | Say that you're ready. If everyone else seated is too, or you're alone, dinner begins, with the house's philosophers in the empty seats. |
 | `start` again | Begin with just those who are ready. The others keep their seats, and go on waiting. |
 | `request fork`, or just `fork` | Take a utensil, or join its queue if none is free. |

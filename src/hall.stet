@@ -52,10 +52,17 @@ fn is_ready(guests: Guests, diner: Diner) -> Bool {
   diner.guest is some(guest) and guests.get(guest) is some(row) and row.is_ready
 }
 
+type Parties = Table<Venue, List<Diner>>
+
+fn unseat(edit parties: Parties, guest: GuestId, venue: Venue) {
+  parties.at_to_edit(venue).retain(diner => diner.guest != guest)
+  if parties.at(venue).is_empty() { parties.remove(venue) }
+}
+
 pub type Hall {
   guests: Guests = Table(),
   dinners: Table<DinnerId, Dinner> = Table(),
-  parties: Table<Venue, List<Diner>> = Table(),  // who is waiting for dinner at each table
+  parties: Parties = Table(),  // who is waiting for dinner at each table
   last_id: Int = 0,
 }
   claim parties_are_apart(@parties, @guests)
@@ -86,9 +93,8 @@ pub fn Hall.leave(edit self, edit tx: Tx, guest: GuestId) {
   match place {
     :foyer => {}
     :gathering => {
-      @parties.at_to_edit(venue).retain(diner => diner.guest != guest)
+      unseat(edit @parties, guest, venue)
       @announce_party(edit tx, venue)
-      if @parties.at(venue).is_empty() { @parties.remove(venue) }
     }
     :dining(id) => {
       messages = @dinners.at_to_edit(id).leave(guest, Clock.monotonic())
@@ -114,24 +120,30 @@ pub fn Hall.is_seated(self, guest: GuestId) -> Bool { @guests.at(guest).place is
 pub fn Hall.moved_at(self, guest: GuestId) -> MonotonicTime { @guests.at(guest).moved_at }
 
 pub fn Hall.join(edit self, edit tx: Tx, guest: GuestId, name: Str, venue: Venue) {
-  claim stays_in_party(guest, venue, old self, self)
+  claim stays_in_parties(guest, venue, old self, self)
 
-  // A guest gets no seat but at the table that they ask for, and keeps one that they already have.
-  claim if (old @guests).get(guest)?.place == :foyer {
-    if @guests.get(guest) is some(row) { row.place is :foyer or row.venue == venue }
+  // A guest is either seated at the table that they ask for, or refused, which changes nothing.
+  claim if may_join(guest, name, venue, old self) {
+    @guests.get(guest) is some(row) and row.place is not :foyer and row.venue == venue
   } else {
     only_tells([guest], old self, self)
   }
 
-  if @guests.at(guest).place is not :foyer { return @tell_place(edit tx, guest) }
-  if @parties.get(venue) is some(party) and party.any(diner => diner.name == name) {
+  place = @guests.at(guest).place
+  if place is :dining(_) { return @tell_place(edit tx, guest) }
+  if @parties.get(venue) is some(party)
+      and party.any(diner => diner.name == name and diner.guest != guest) {
     return @tell(edit tx, guest, "Sorry, someone at this table has that name.")
   }
 
+  last_venue = copy @guests.at(guest).venue
+  if place is :gathering { unseat(edit @parties, guest, last_venue) }
   @guests.at_to_edit(guest).move_to(:gathering)
   @guests.at_to_edit(guest).venue = venue
   @guests.at_to_edit(guest).is_ready = false
   @parties.get_or_insert(venue, []).push(Diner { name, guest })
+
+  if place is :gathering and last_venue != venue { @announce_party(edit tx, last_venue) }
   is_full = @parties.at(venue).size == seat_count
   if is_full { @serve(edit tx, venue) } else { @announce_party(edit tx, venue) }
 }
@@ -166,7 +178,7 @@ fn Hall.serve(edit self, edit tx: Tx, venue: Venue) {
   move_all(edit @guests, dinner.guests(), :dining(id))
   @deliver(edit tx, dinner.opening())
   @dinners.put(id, dinner)
-  if @parties.has(venue) { @announce_party(edit tx, venue) }
+  @announce_party(edit tx, venue)
 }
 
 pub fn Hall.look(edit self, edit tx: Tx, guest: GuestId) {
@@ -245,9 +257,9 @@ fn Hall.clear_away(edit self, edit tx: Tx, id: DinnerId, guests: [GuestId]) {
 }
 
 fn Hall.announce_party(edit self, edit tx: Tx, venue: Venue) {
-  claim only_tells(@parties.at(venue).filter_map(diner => diner.guest), old self, self)
+  claim only_tells(members(@parties, venue), old self, self)
 
-  party = @parties.at(venue)
+  party = @parties.get(venue) else return
   ready = party.filter(diner => is_ready(@guests, diner))
   text = wording.party(venue, party.map(diner => diner.name), ready.map(diner => diner.name))
   for guest in party.filter_map(diner => diner.guest) { @tell(edit tx, guest, text) }

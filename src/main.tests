@@ -69,7 +69,7 @@ test "a party gathers, and a name is free again once its owner leaves" with scen
   with_server(() => {
     expect send("ann", "start\nlook\nfork\n").count("Sorry, you have no seat.") == 3
     expect send("ann", "\njoin ann\n").starts_with("Seated: Ann. Wait for 4 more")
-    expect send("ann", "join again\nfork\n").count("dinner hasn't begun") == 2
+    expect send("ann", "look\nfork\n").count("dinner hasn't begun") == 2
     expect send("ann", "wait\nfold\nfold crab\n").count("dinner hasn't begun") == 3
     expect send("bob", "join ANN\n").ends_with("Sorry, someone at this table has that name.\n")
     _ = send("bob", "join bob\n")

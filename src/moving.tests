@@ -1,7 +1,9 @@
 // Changing tables before dinner, as players meet it on the real main.
+import tasks
 import server/scenarios
 import ./main { receive, send, with_server }
-import ./venue { enter, seated_at }
+import ./ready { say_again, seated, with_ready }
+import ./venue { enter, expect_dinner, seated_at }
 
 test "a player who mistypes a table's name can still reach her friends" with scenarios {
   with_server(() => {
@@ -9,5 +11,92 @@ test "a player who mistypes a table's name can still reach her friends" with sce
     _ = enter("ann", "join ann okk")
     expect send("ann", "join ann oak\n") == seated_at("oak", "Bob and Ann", 3)
     expect receive("bob") == seated_at("oak", "Bob and Ann", 3)
+  })
+}
+
+test "a player who moves is no longer ready, and the party that she leaves isn't told where to"
+    with scenarios {
+  with_server(() => {
+    _ = enter("bob", "join bob oak")
+    _ = enter("cy", "join cy okk")
+    _ = enter("ann", "join ann okk\nstart")
+    _ = receive("cy")
+    line = seated_at("oak", "Bob and Ann", 3)
+    expect send("ann", "join ann oak\n") == line
+    expect receive("bob") == line
+    expect receive("cy") == seated_at("okk", "Cy", 4)
+    expect send("ann", "start\n") == with_ready(line, "Ann") + say_again
+  })
+}
+
+test "a move that fills a table begins its dinner" with scenarios {
+  with_server(() => {
+    diners: List<Text> = ["Ann", "Bob", "Di", "Ed", "Flo"]
+    for name in diners[1..] { _ = enter(name, "join {name} oak") }
+    for name in ["Cy", "Ann"] { _ = enter(name, "join {name} okk") }
+    _ = send("Cy", "start\n")
+    for name in diners { _ = receive(name) }
+
+    for name in diners {
+      text = if name == "Ann" { send(name, "join ann oak\n") } else { receive(name) }
+      expect text.starts_with("Dinner is served.")
+      expect_dinner(text, diners)
+    }
+
+    expect send("Ann", "join ann okk\n") == "Sorry, your dinner has already begun.\n"
+    expect receive("Cy") == with_ready(seated_at("okk", "Cy", 4), "Cy")
+  })
+}
+
+test "a join that's refused changes nothing, and one for the same table goes to the back"
+    with scenarios {
+  with_server(() => {
+    _ = enter("other", "join ann oak")
+    _ = enter("ann", "join ann elm")
+    _ = enter("bob", "join bob elm")
+    _ = send("ann", "start\n")
+    _ = receive("bob")
+    for line in ["join ann oak\n", "join bob elm\n"] {
+      expect send("ann", line) == "Sorry, someone at this table has that name.\n"
+    }
+
+    expect send("ann", "join ann oak!\n").starts_with("Sorry, say 'join NAME' or 'join NAME TABLE'")
+    for name in ["other", "bob"] { expect receive(name) == "" }
+
+    // She's still ready.
+    if each(false, true) { return expect_dinner(send("bob", "start\n"), ["Ann", "Bob"]) }
+
+    name = each("Anna", "Ann")
+    expect send("ann", "join {name} elm\n") == seated_at("elm", "Bob and {name}", 3)
+    expect receive("bob") == seated_at("elm", "Bob and {name}", 3)
+  })
+}
+
+test "a player can move to the open table, and leaves nothing behind" with scenarios {
+  with_server(() => {
+    _ = enter("mary", "join mary ann")
+    expect send("mary", "join maryann\n") == seated("Maryann", 4)
+    expect enter("bob", "join bob ann") == seated_at("ann", "Bob", 4)
+    expect_dinner(send("mary", "start\n"), ["Maryann"])
+  })
+}
+
+test "of three who move at once to a table's last seat, one dines and two wait there"
+    with scenarios {
+  with_server(() => {
+    for at in 0..7 {
+      _ = enter("p{at}", "join p{at} {if at < 3 { "elm" } else { "oak" }}")
+    }
+
+    texts = simulate(only: [], () => tasks.map_index(3, at => send("p{at}", "join p{at} oak\n")))
+    expect texts.count(text => text.contains("Dinner is served.")) == 1
+    expect enter("ann", "join ann oak").contains("Wait for 2 more")
+    expect enter("bob", "join bob elm") == seated_at("elm", "Bob", 4)
+  })
+}
+
+test "help says how to change tables" with scenarios {
+  with_server(() => {
+    expect enter("ann", "help").contains("Until dinner begins, say 'join' again to change tables.")
   })
 }

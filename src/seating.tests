@@ -5,7 +5,9 @@ import shared_state { Tx }
 import tasks
 import ./dinner { GuestId, turn_time }
 import ./hall { Hall, dinner_id_of, dinner_of, empty_hall }
+import ./ready { say_again, seated, with_ready }
 import ./talk { say }
+import ./venue { seated_at }
 
 const table_names: List<Text> = ["oak", "open"]
 
@@ -18,7 +20,12 @@ data Person {
   names_given: List<Text> = [],
 }
 
-type Model { hall: Hall, people: List<Person>, dinner_count: Int = 0 }
+type Model {
+  hall: Hall,
+  people: List<Person>,
+  sitting_order: List<Int> = [],
+  dinner_count: Int = 0,
+}
 
 // Everyone in this person's party or at their dinner, including them.
 fn Model.company(self, who: Int) -> List<Int> {
@@ -42,14 +49,18 @@ fn Model.serve(edit self, diners: [Int]) {
 fn Model.join(edit self, who: Int, name: Text, table_name: Text) -> List<Int> {
   say(edit @hall, @people[who].guest, "join {name} {table_name}")
   @people[who].names_given.push(table_name)
-  if @people[who].waits_at is not none or @people[who].dinner is not none { return [who] }
-  if @people.any(other => other.waits_at == table_name and other.name == name) { return [who] }
+  if @people[who].dinner is not none { return [who] }
+  namesake = @people.find_where(other => other.waits_at == table_name and other.name == name)
+  if namesake is some(other) and other != who { return [who] }
 
+  left = @company(who)
+  @sitting_order.retain(at => at != who)
+  @sitting_order.push(who)
   @people[who].name = name
   @people[who].waits_at = table_name
   @people[who].has_said_start = false
   if @company(who).size == 5 { @serve(@company(who)) }
-  @company(who)
+  left + @company(who)
 }
 
 fn Model.start(edit self, who: Int) -> List<Int> {
@@ -96,14 +107,30 @@ fn Model.expect_consent(self, were_dining: [Bool]) {
   }
 }
 
+fn listed(people: [Person]) -> Text {
+  names = people.map(person => person.name).join(", ")
+  (others, last) = names.cut_last(',')
+  if last is some(name) { "{others} and{name}" } else { names }
+}
+
+fn Model.seated_line(self, table_name: Text) -> Text {
+  party = @sitting_order.map(at => @people[at]).filter(person => person.waits_at == table_name)
+  ready = party.filter(person => person.has_said_start)
+  line = match table_name {
+    "" => seated(listed(party), 5 - party.size)
+    else => seated_at(table_name, listed(party), 5 - party.size)
+  }
+
+  if ready.is_empty() { line } else { with_ready(line, listed(ready)) }
+}
+
 fn Model.expect_agreement(edit self, audience: [Int]) {
   for at, person in copy @people {
     told = @hall.take_outbox(person.guest).text
     expect (told != "") == audience.has(at)
     expect table_names.all(name => person.names_given.has(name) or not told.contains(name))
-    if person.waits_at is not none and told.starts_with("Seated") {
-      expect told.contains("Wait for {5 - @company(at).size} more")
-      expect @company(at).all(other => told.contains(@people[other].name))
+    if person.waits_at is some(table_name) and told != "" and not told.starts_with("Sorry") {
+      expect told.trim_suffix(say_again) == @seated_line(table_name)
     }
 
     expect @hall.is_seated(person.guest)

@@ -2,7 +2,7 @@
 part of hall
 
 // A party only has people who asked for its table, and are still waiting there.
-spec fn parties_are_apart(parties: Table<Venue, List<Diner>>, guests: Guests) -> Bool {
+spec fn parties_are_apart(parties: Parties, guests: Guests) -> Bool {
   every venue: Venue {
     if parties.get(venue) is some(party) {
       every diner in party {
@@ -43,13 +43,26 @@ spec fn no_id_is_above(last_id: Int, guests: Guests) -> Bool {
   }
 }
 
-// Nobody appears, and a guest's table stays the same for as long as they have a seat.
+// The guest hasn't just appeared, and is at the same table if they had a seat.
+spec fn keeps_table(guest: GuestId, before: Guests, after: Guests) -> Bool {
+  now = after.get(guest) else return true
+  before.get(guest) is some(was) and (was.place is :foyer or now.venue == was.venue)
+}
+
 spec fn nobody_changes_table(before: Guests, after: Guests) -> Bool {
-  every guest: GuestId {
-    if after.get(guest) is some(now) {
-      before.get(guest) is some(was) and (was.place is :foyer or now.venue == was.venue)
-    }
-  }
+  every guest: GuestId { keeps_table(guest, before, after) }
+}
+
+spec fn members(parties: Parties, venue: Venue) -> [GuestId] {
+  party = parties.get(venue) else return []
+  party.filter_map(diner => diner.guest)
+}
+
+// The guest isn't at dinner, and nobody else at that table has the name.
+pub spec fn may_join(guest: GuestId, name: Str, venue: Venue, hall: Hall) -> Bool {
+  if hall.guests.get(guest) is some(row) and row.place is :dining(_) { return false }
+  party = hall.parties.get(venue) else return true
+  every diner in party { diner.guest == guest or diner.name != name }
 }
 
 spec fn waits_at(guests: Guests, guest: GuestId, venue: Venue) -> Bool {
@@ -75,6 +88,19 @@ pub spec fn is_undisturbed(guest: GuestId, before: Hall, after: Hall) -> Bool {
 pub spec fn stays_in_party(actor: GuestId, venue: Venue, before: Hall, after: Hall) -> Bool {
   nobody_changes_table(before.guests, after.guests) and every guest: GuestId {
     guest == actor or waits_at(before.guests, guest, venue) or is_undisturbed(guest, before, after)
+  }
+}
+
+// Nobody is disturbed but the guest who moved, the party that they left and the one at this table.
+pub spec fn stays_in_parties(mover: GuestId, venue: Venue, before: Hall, after: Hall) -> Bool {
+  row = before.guests.get(mover) else return false
+  every guest: GuestId {
+    if guest != mover {
+      keeps_table(guest, before.guests, after.guests)
+        and ((row.place is :gathering and waits_at(before.guests, guest, row.venue))
+          or waits_at(before.guests, guest, venue)
+          or is_undisturbed(guest, before, after))
+    }
   }
 }
 

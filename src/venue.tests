@@ -89,13 +89,11 @@ test "a friend who joins just as dinner is started is either waited for or begin
   })
 }
 
-test "a name is only taken in its own party, and a second join moves nobody" with scenarios {
+test "a name is only taken in its own party, and a join at dinner moves nobody" with scenarios {
   with_server(() => {
     _ = enter("first", "join ann oak")
     expect enter("second", "join ann oak") == "Sorry, someone at this table has that name.\n"
     expect send("second", "join ann elm\n") == seated_at("elm", "Ann", 4)
-    expect send("first", "join amy elm\n")
-      == "Sorry, you're seated, but dinner hasn't begun. Wait for others, or say 'start'.\n"
 
     expect enter("bob", "join bob oak") == seated_at("oak", "Ann and Bob", 3)
     expect receive("first") == seated_at("oak", "Ann and Bob", 3)

@@ -35,6 +35,7 @@ pub fn help(turn_time: Duration, queue_turn_time: Duration) -> Text {
       join NAME        Sit at the open table. Dinner begins when five are seated.
       join NAME TABLE  Sit with friends, at a table whose name you've agreed on.
                        Anyone who knows a table's name can join it.
+                       Until dinner begins, say 'join' again to change tables.
       start            Say that you're ready. If everyone else is, dinner begins,
                        with the house's philosophers in the empty seats. Say it
                        again to begin without those who aren't ready.
