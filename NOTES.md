@@ -68,8 +68,9 @@ None.
 - A player who leaves or is disconnected can't get their seat back. A dinner ends when its last
   person leaves, and a shutdown ends them all.
 - A mistyped or refused command costs no turn, and doesn't close the connection or stop the clock.
-- A connection is closed after a line of over 256 bytes, a minute's pause in the middle of a line,
-  or a minute in which it accepts none of what it's being sent. One that falls 64 KB behind is told
-  nothing more, but keeps its seat until it has caught up or that minute has passed.
-- A connection is also closed after 10 minutes of silence, or 2 hours while it has a seat. That time
-  starts again when a dinner begins or ends, so no dinner outlasts it.
+- A connection is closed after a line of over 256 bytes, or a minute in which it accepts none of
+  what it's being sent. One that falls 64 KB behind is told nothing more, but keeps its seat until
+  it has caught up or that minute has passed.
+- A connection is also closed after 10 minutes of silence, or 2 hours while it has a seat, whether
+  or not it's in the middle of a line. That time starts again with each byte that it sends, and when
+  its dinner begins or ends, so no dinner outlasts it.

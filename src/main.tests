@@ -247,15 +247,15 @@ test "a line may have 256 bytes, and no more" with scenarios {
   })
 }
 
-test "a player hears others in the middle of a line, and has a minute to finish it" with scenarios {
+test "a player hears others in the middle of a line, and can finish it later" with scenarios {
   with_server(() => {
     _ = send("ann", "join ann\nlo")
     wait(55s)
     _ = send("bob", "join bob\n")
     expect receive("ann").starts_with("Seated: Ann and Bob.")
-    wait(5s)
-    expect receive("ann") == "You have been silent for too long. Goodbye.\n"
-    expect receive("bob").starts_with("Seated: Bob.")
+    wait(5m)
+    expect send("ann", "ok\n").contains("dinner hasn't begun")
+    expect receive("bob") == ""
   })
 }
 

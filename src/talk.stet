@@ -15,7 +15,6 @@ const seated_idle_timeout = 2h
 
 pub const options: listener.Options = listener.Options {
   idle_timeout: 10m,  // long enough to read the rules
-  read_timeout: 1m,
   shutdown_timeout: 4s,
   files_per_connection: 0,
   memory_per_connection: 2 * max_outbox_size,  // One is being sent while the next fills.
@@ -39,26 +38,42 @@ pub fn handle_connection(edit connection: listener.Connection) {
     connection.send(outbox.text)
     if outbox.is_last { return }
 
-    connection.idle_timeout = shared_state.read(Shared, hall => idle_timeout(hall, guest, heard_at))
-    connection.mark_idle()
-    line = connection.read_line_or(
-      max_line_size,
-      output_for(guest),
-      () => shared_state.read(Shared, hall => hall.has_output(guest)),
-    ) else continue
-    heard_at = Clock.monotonic()
+    line = next_line(edit connection, guest, edit heard_at) else continue
     if line.trim().is_empty() { continue }
 
     shared_state.change(Shared, (hall, tx) => answer(edit hall, edit tx, guest, line))
   }
 }
 
-// The listener counts this from the guest's last input. But a guest may have had nothing to say
-// where they were before, so their time starts again when a dinner begins or ends.
-fn idle_timeout(hall: Hall, guest: GuestId, heard_at: MonotonicTime) -> Duration {
-  allowed = if hall.is_seated(guest) { seated_idle_timeout } else { options.idle_timeout }
-  allowed + max(hall.moved_at(guest) - heard_at, 0s)
+// Returns none if there's something to send first. Fails if the guest is silent for too long,
+// whether between lines or in the middle of one.
+fn next_line(
+  edit connection: listener.Connection,
+  guest: GuestId,
+  edit heard_at: MonotonicTime,
+) -> List<u8>? {
+  (is_seated, moved_at) =
+    shared_state.read(Shared, hall => (hall.is_seated(guest), hall.moved_at(guest)))
+  allowed = if is_seated { seated_idle_timeout } else { options.idle_timeout }
+  connection.mark_idle()
+
+  // The listener counts from the last byte that it read. But a guest may have had nothing to say
+  // where they were before, so until they're heard from again, their time counts from their move.
+  if moved_at > heard_at {
+    connection.idle_timeout = forever
+    time_left = moved_at + allowed - Clock.monotonic()
+    match connection.wait_for_more_input_or(output_for(guest), time_left, () => has_output(guest)) {
+      :input => heard_at = Clock.monotonic()
+      :condition_met => return none
+      :timed_out => fail listener.EndReason.idle
+    }
+  }
+
+  connection.idle_timeout = allowed
+  connection.read_line_or(max_line_size, output_for(guest), () => has_output(guest))
 }
+
+fn has_output(guest: GuestId) -> Bool { shared_state.read(Shared, hall => hall.has_output(guest)) }
 
 fn answer(edit hall: Hall, edit tx: Tx, guest: GuestId, line: [u8]) {
   // People type these lines by hand, so a mistake doesn't cost them their connection.
