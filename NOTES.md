@@ -28,6 +28,7 @@ None.
     down.
 17. I have one seat at most, at the table of my last accepted `join`. The party that I leave doesn't
     learn where I went.
+18. While I wait for dinner and keep reading, nothing that another player says costs me my seat.
 
 ## Other rules
 - Secret cards don't count toward a jam. It's worked out from the hands and the queues, supposing

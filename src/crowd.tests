@@ -1,7 +1,11 @@
-// A player who waits while a crowd comes and goes, on the real main.
+// A player who waits while a crowd comes and goes.
+import random
+import shared_state { Tx }
 import server/scenarios { close, write_bytes }
+import ./hall { empty_hall }
 import ./main { receive, send, with_server }
 import ./ready { seated }
+import ./talk { say }
 
 test "other people's coming and going doesn't cost a slow reader her seat" with scenarios {
   with_server(() => {
@@ -14,4 +18,64 @@ test "other people's coming and going doesn't cost a slow reader her seat" with 
     _ = send("cy", "join cy\n")
     expect receive("ann").lines().last() == seated("Ann and Cy", 3).trim_end()
   })
+}
+
+fn is_roll_call(line: Str) -> Bool { line.contains("to let the house fill in.") }
+
+// Compares what a slow reader was sent with all that she would have read had she kept up.
+fn expect_caught_up(sent: Str, whole: Str) {
+  expect not sent.contains("fallen too far behind")
+  if whole.size <= 64 << 10 { expect sent == whole }
+  expect sent.size <= 65 << 10
+
+  // Going back from the end, the only lines to be missing are ones that a later line has outdated.
+  var unmatched = sent.lines(), is_outdated = false
+  for line in reverse whole.lines() {
+    if unmatched.last() == line {
+      _ = unmatched.pop()
+    } else {
+      expect is_outdated and is_roll_call(line)
+    }
+
+    if is_roll_call(line) { is_outdated = true }
+  }
+
+  expect unmatched.is_empty()
+}
+
+test "whatever others do, a slow reader misses only Seated lines that are out of date" {
+  var rng = random.new(each(0..12)), tx = Tx.for_test(), slow = empty_hall(), whole = ""
+  table_name = if rng.chance(0.5) { "" } else { "oak" }
+  ann = slow.arrive()
+  var others = List.filled_by(3, _ => slow.arrive())
+  say(edit slow, ann, "join ann {table_name}")
+
+  // The same things happen in both halls, but in this one Ann reads everything at once.
+  var prompt = copy slow
+  for _ in 0..6000 {
+    who = rng.below(others.size)
+    if rng.chance(0.1) {
+      prompt.leave(edit tx, others[who])
+      slow.leave(edit tx, others[who])
+      others[who] = slow.arrive()
+      expect prompt.arrive() == others[who]
+    }
+
+    speaker = if rng.chance(0.005) { ann } else { others[who] }
+    lines: List<Text> = if speaker == ann {
+      ["menu", "look", "mneu", "join"]
+    } else {
+      ["join p{who} {table_name}", "join {"q".repeat(16)} {table_name}", "join p{who} elm", "start"]
+    }
+
+    line = lines[rng.below(lines.size)]
+    say(edit prompt, speaker, line)
+    say(edit slow, speaker, line)
+    whole.add(prompt.take_outbox(ann).text)
+    if rng.chance(0.0005) {
+      expect_caught_up(slow.take_outbox(ann).text, replace(edit whole, ""))
+    }
+  }
+
+  expect_caught_up(slow.take_outbox(ann).text, whole)
 }
