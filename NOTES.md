@@ -70,8 +70,11 @@ None.
   person leaves, and a shutdown ends them all.
 - A mistyped or refused command costs no turn, and doesn't close the connection or stop the clock.
 - A connection is closed after a line of over 256 bytes, or a minute in which it accepts none of
-  what it's being sent. One that falls 64 KB behind is told nothing more, but keeps its seat until
-  it has caught up or that minute has passed.
+  what it's being sent.
+- A connection that falls 64 KB behind loses the unsent "Seated" lines that a later one has
+  replaced, even those that answer its own commands. If any other message would still leave it that
+  far behind, it's told nothing more, but keeps its seat until it has caught up or accepts nothing
+  for a minute.
 - A connection is also closed after 10 minutes of silence, or 2 hours while it has a seat, whether
   or not it's in the middle of a line. That time starts again with each byte that it sends, and when
   its dinner begins or ends, so no dinner outlasts it.

@@ -6,6 +6,7 @@ import ./hall { empty_hall }
 import ./main { receive, send, with_server }
 import ./ready { seated }
 import ./talk { say }
+import ./wording
 
 test "other people's coming and going doesn't cost a slow reader her seat" with scenarios {
   with_server(() => {
@@ -78,4 +79,17 @@ test "whatever others do, a slow reader misses only Seated lines that are out of
   }
 
   expect_caught_up(slow.take_outbox(ann).text, whole)
+}
+
+test "a player who is far behind gets her reply, and then her dinner" with scenarios {
+  with_server(() => {
+    _ = send("ann", "join ann\n")
+    churn = "join bob\nstart\njoin bob elm\n".repeat(100)
+    for _ in 0..8 { _ = send("bob", churn) }
+    expect send("ann", "menu\n").count("{wording.whole_menu()}\n") == 1
+
+    for _ in 0..8 { _ = send("bob", churn) }
+    for name in ["bob", "cy", "di", "ed"] { _ = send(name, "join {name}\n") }
+    expect receive("ann").contains("{seated("Ann, Bob, Cy and Di", 1)}Dinner is served.\n")
+  })
 }

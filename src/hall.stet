@@ -7,19 +7,16 @@ import tasks
 import ./dinner { Diner, Dinner, GuestId, Message }
 import ./game { Move }
 import ./menu { Utensil }
+import ./outbox { Outbox }
 import ./seat { seat_count }
 import ./venue { Venue }
 import ./wording
 
-pub const max_outbox_size = 64 << 10  // A guest who falls further behind is disconnected.
 const output_added = tasks.Notify.new()
 
 pub shared port Shared = SharedState<Hall>
 
 pub type DinnerId = distinct Int
-
-// What a guest has yet to be sent. If `is_last` is set, their connection ends after that.
-pub data Outbox { text: Text = "", is_last: Bool = false }
 
 type Place = foyer | gathering | dining(DinnerId)
 
@@ -28,7 +25,7 @@ data Guest {
   venue: Venue = :open,    // where they last sat down
   is_ready: Bool = false,  // whether they've said `start` since then
   moved_at: MonotonicTime,
-  outbox: Outbox = Outbox {},
+  outbox: Outbox = Outbox(),
 }
 
 fn Guest.move_to(edit self, place: Place) {
@@ -111,7 +108,7 @@ pub fn Hall.show_out(edit self, edit tx: Tx, guest: GuestId) {
   claim only_tells([guest], old self, self)
 
   @tell(edit tx, guest, "Goodbye.")
-  @guests.at_to_edit(guest).outbox.is_last = true
+  @guests.at_to_edit(guest).outbox.close()
 }
 
 pub fn Hall.is_seated(self, guest: GuestId) -> Bool { @guests.at(guest).place is not :foyer }
@@ -262,7 +259,10 @@ fn Hall.announce_party(edit self, edit tx: Tx, venue: Venue) {
   party = @parties.get(venue) else return
   ready = party.filter(diner => is_ready(@guests, diner))
   text = wording.party(venue, party.map(diner => diner.name), ready.map(diner => diner.name))
-  for guest in party.filter_map(diner => diner.guest) { @tell(edit tx, guest, text) }
+  for guest in party.filter_map(diner => diner.guest) {
+    @guests.at_to_edit(guest).outbox.add_roll_call(text)
+    tx.wake_all(output_for(guest))
+  }
 }
 
 // Answers a command that makes no sense where the guest is.
@@ -286,11 +286,7 @@ fn Hall.deliver(edit self, edit tx: Tx, messages: [Message]) {
 pub fn Hall.tell(edit self, edit tx: Tx, guest: GuestId, text: Str) {
   claim only_tells([guest], old self, self)
 
-  edit outbox = @guests.at_to_edit(guest).outbox
-  if outbox.is_last { return }
-  outbox.is_last = outbox.text.size + text.size > max_outbox_size
-  outbox.text.add(if outbox.is_last { "You have fallen too far behind. Goodbye." } else { text })
-  outbox.text.push('\n')
+  @guests.at_to_edit(guest).outbox.add(text)
   tx.wake_all(output_for(guest))
 }
 
@@ -299,5 +295,5 @@ pub fn output_for(guest: GuestId) -> tasks.Notify { output_added.derive(Int(gues
 pub fn Hall.has_output(self, guest: GuestId) -> Bool { @guests.at(guest).outbox.text != "" }
 
 pub fn Hall.take_outbox(edit self, guest: GuestId) -> Outbox {
-  replace(edit @guests.at_to_edit(guest).outbox, Outbox {})
+  replace(edit @guests.at_to_edit(guest).outbox, Outbox())
 }

@@ -1,4 +1,5 @@
 import clock { FakeRandom }
+import ./outbox { max_outbox_size }
 
 pub fn empty_hall() -> Hall { Hall {} }
 

@@ -329,17 +329,15 @@ test "a player who quits can't get their seat back" with scenarios {
   })
 }
 
-test "a player who stops reading is cut off, and gives up their seat" with scenarios {
+test "a player who stops reading is cut off after a minute, and gives up their seat"
+    with scenarios {
   with_server(() => {
     _ = send("ann", "join ann\n")
-    for _ in 0..900 {
-      _ = write_bytes("bob", "join bob\n", 10ms)
-      close("bob")
-    }
-
-    reply = write_bytes("ann", "", 1s)
-    expect reply.bytes().ends_with("You have fallen too far behind. Goodbye.\n")
-    expect reply.is_closed()
-    expect send("cy", "join cy\n").contains("Seated: Cy.")
+    for _ in 0..4 { _ = send("bob", "join bob\njoin bob elm\n".repeat(225)) }
+    wait(55s)
+    expect send("cy", "join cy\n").contains("Seated: Ann and Cy.")
+    wait(5s)
+    expect receive("cy").starts_with("Seated: Cy.")
+    expect write_bytes("ann", "", 1s).is_closed()
   })
 }

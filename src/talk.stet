@@ -5,7 +5,8 @@ import tasks
 import server/listener
 import ./command
 import ./dinner { GuestId, queue_turn_time, turn_time }
-import ./hall { Hall, Shared, max_outbox_size, output_for }
+import ./hall { Hall, Shared, output_for }
+import ./outbox { max_outbox_size }
 import ./wording
 
 const max_line_size = 256

@@ -1,0 +1,56 @@
+// What a guest has yet to be sent, and what happens when they fall behind.
+
+pub const max_outbox_size = 64 << 10
+
+pub type Outbox {
+  pub readonly text: Text = "",
+  pub readonly is_last: Bool = false,  // If so, the guest's connection ends after this text.
+  roll_calls: List<Span> = [],         // where the "Seated" lines are in the text, in order
+}
+
+type Span { start: Int, size: Size }
+
+pub fn Outbox.new() -> Outbox { Outbox {} }
+
+// The guest is disconnected if this doesn't fit, even without the roll calls that are out of date.
+pub fn Outbox.add(edit self, text: Str) {
+  if @is_last { return }
+  if not @has_room_for(text) and @roll_calls.pop() is some(latest) {
+    start = latest.start - @roll_calls.sum(span => span.size)
+    @drop_roll_calls()
+    @roll_calls.push(Span { ..latest, start })
+  }
+
+  @is_last = not @has_room_for(text)
+  @add_line(if @is_last { "You have fallen too far behind. Goodbye." } else { text })
+}
+
+// Other people can cause any number of these, so one never disconnects the guest.
+pub fn Outbox.add_roll_call(edit self, line: Str) {
+  claim @is_last == old @is_last
+
+  if @is_last { return }
+  if not @has_room_for(line) { @drop_roll_calls() }
+  @roll_calls.push(Span { start: @text.size, size: line.size + 1 })
+  @add_line(line)
+}
+
+pub fn Outbox.close(edit self) { @is_last = true }
+
+fn Outbox.has_room_for(self, text: Str) -> Bool { @text.size + text.size <= max_outbox_size }
+
+fn Outbox.add_line(edit self, text: Str) {
+  @text.add(text)
+  @text.push('\n')
+}
+
+fn Outbox.drop_roll_calls(edit self) {
+  var kept = "", from = 0
+  for span in @roll_calls {
+    kept.add(@text[from..span.start])
+    from = span.start + span.size
+  }
+
+  @text = kept + @text[from..]
+  @roll_calls.clear()
+}
