@@ -34,6 +34,7 @@ fn main() {
 
   ann.add("quit\n".bytes)
   if ann.next() != "Goodbye.\n".bytes { panic("a line came after the party as it stands") }
+  _ = exec.stop(server, :term, 10s)
 }
 
 fn sit_down(port: net.Port, name: Str) -> net.Conn {
