@@ -52,6 +52,13 @@ fn is_ready(guests: Guests, diner: Diner) -> Bool {
 type Parties = Table<Venue, List<Diner>>
 
 fn unseat(edit parties: Parties, guest: GuestId, venue: Venue) {
+  claim every other: Venue {
+    other == venue or identical(parties.get(other), (old parties).get(other))
+  }
+
+  claim party_at(parties, venue)
+    == party_at(old parties, venue).filter(diner => diner.guest != guest)
+
   parties.at_to_edit(venue).retain(diner => diner.guest != guest)
   if parties.at(venue).is_empty() { parties.remove(venue) }
 }
@@ -134,15 +141,30 @@ pub fn Hall.join(edit self, edit tx: Tx, guest: GuestId, name: Str, venue: Venue
   }
 
   last_venue = copy @guests.at(guest).venue
-  if place is :gathering { unseat(edit @parties, guest, last_venue) }
-  @guests.at_to_edit(guest).move_to(:gathering)
-  @guests.at_to_edit(guest).venue = venue
-  @guests.at_to_edit(guest).is_ready = false
-  @parties.get_or_insert(venue, []).push(Diner { name, guest })
-
+  @sit_down(guest, name, venue)
   if place is :gathering and last_venue != venue { @announce_party(edit tx, last_venue) }
   is_full = @parties.at(venue).size == seat_count
   if is_full { @serve(edit tx, venue) } else { @announce_party(edit tx, venue) }
+}
+
+// Gives up any seat that the guest has, and takes the next one at this table.
+fn Hall.sit_down(edit self, guest: GuestId, name: Str, venue: Venue) {
+  proved require @guests.get(guest) is some(row) and row.place is not :dining(_)
+
+  claim has_sat_down(guest, venue, old self, self)
+
+  edit row = @guests.at_to_edit(guest)
+  if row.place is :gathering { unseat(edit @parties, guest, row.venue) }
+  prove every other: Venue {
+    every diner in party_at(@parties, other) {
+      diner.guest is some(stayer) and stayer != guest and waits_at(old @guests, stayer, other)
+    }
+  }
+
+  row.move_to(:gathering)
+  row.venue = venue
+  row.is_ready = false
+  @parties.get_or_insert(venue, []).push(Diner { name, guest })
 }
 
 pub fn Hall.start(edit self, edit tx: Tx, guest: GuestId) {
@@ -162,6 +184,8 @@ pub fn Hall.start(edit self, edit tx: Tx, guest: GuestId) {
 
 // Begins dinner for the whole party if it's full, and otherwise for those in it who are ready.
 fn Hall.serve(edit self, edit tx: Tx, venue: Venue) {
+  claim only_serves(venue, old self, self)
+
   party = @parties.at(venue)
   is_full = party.size == seat_count
   diners = party.filter(diner => is_full or is_ready(@guests, diner))
@@ -254,7 +278,7 @@ fn Hall.clear_away(edit self, edit tx: Tx, id: DinnerId, guests: [GuestId]) {
 }
 
 fn Hall.announce_party(edit self, edit tx: Tx, venue: Venue) {
-  claim only_tells(members(@parties, venue), old self, self)
+  claim only_tells(party_at(@parties, venue).filter_map(diner => diner.guest), old self, self)
 
   party = @parties.get(venue) else return
   ready = party.filter(diner => is_ready(@guests, diner))

@@ -53,16 +53,12 @@ spec fn nobody_changes_table(before: Guests, after: Guests) -> Bool {
   every guest: GuestId { keeps_table(guest, before, after) }
 }
 
-spec fn members(parties: Parties, venue: Venue) -> [GuestId] {
-  party = parties.get(venue) else return []
-  party.filter_map(diner => diner.guest)
-}
+spec fn party_at(parties: Parties, venue: Venue) -> [Diner] { parties.get(venue) else [] }
 
 // The guest isn't at dinner, and nobody else at that table has the name.
 pub spec fn may_join(guest: GuestId, name: Str, venue: Venue, hall: Hall) -> Bool {
   if hall.guests.get(guest) is some(row) and row.place is :dining(_) { return false }
-  party = hall.parties.get(venue) else return true
-  every diner in party { diner.guest == guest or diner.name != name }
+  every diner in party_at(hall.parties, venue) { diner.guest == guest or diner.name != name }
 }
 
 spec fn waits_at(guests: Guests, guest: GuestId, venue: Venue) -> Bool {
@@ -118,6 +114,33 @@ pub spec fn stays_in_company(actor: GuestId, before: Hall, after: Hall) -> Bool 
     :foyer => every guest: GuestId { guest == actor or is_undisturbed(guest, before, after) }
     :gathering => stays_in_party(actor, row.venue, before, after)
     :dining(id) => stays_at_dinner(id, before, after)
+  }
+}
+
+// The guest is now waiting at this table, and isn't ready. Nobody else has changed, and nor has any
+// party but this one and the one that the guest left.
+spec fn has_sat_down(guest: GuestId, venue: Venue, before: Hall, after: Hall) -> Bool {
+  waits_at(after.guests, guest, venue)
+    and after.guests.get(guest)?.is_ready == false
+    and identical(after.dinners, before.dinners)
+    and every other: GuestId {
+      other == guest or identical(after.guests.get(other), before.guests.get(other))
+    }
+    and every other: Venue {
+      other == venue
+        or waits_at(before.guests, guest, other)
+        or identical(after.parties.get(other), before.parties.get(other))
+    }
+}
+
+// Nobody is disturbed but the party at this table, who all still have a seat there.
+spec fn only_serves(venue: Venue, before: Hall, after: Hall) -> Bool {
+  nobody_changes_table(before.guests, after.guests) and every guest: GuestId {
+    if waits_at(before.guests, guest, venue) {
+      after.guests.get(guest) is some(row) and row.place is not :foyer
+    } else {
+      is_undisturbed(guest, before, after)
+    }
   }
 }
 
