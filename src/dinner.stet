@@ -31,7 +31,11 @@ pub fn Dinner.new(party: [Diner], edit rng: Rng, now: MonotonicTime) -> Dinner {
   require party.size <= seat_count
 
   claim every guest: GuestId {
-    if result.has_guest(guest) { party.any(diner => diner.guest == guest) }
+    result.has_guest(guest) == party.any(diner => diner.guest == guest)
+  }
+
+  claim if party.size == 5 and party.all(diner => diner.guest is not none) {
+    result.has_five_people()
   }
 
   var diners = copy party
@@ -134,6 +138,10 @@ pub fn Dinner.seat_named(self, name: Str) -> Seat? {
 
 pub spec fn Dinner.has_guest(self, guest: GuestId) -> Bool {
   @diners.any(diner => diner.guest == guest)
+}
+
+pub spec fn Dinner.has_five_people(self) -> Bool {
+  @diners.size == 5 and @diners.all(diner => diner.guest is not none)
 }
 
 pub spec fn Dinner.are_for_guests(self, messages: [Message]) -> Bool {

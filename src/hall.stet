@@ -1,5 +1,5 @@
 // The state that all connections share: the guests, the gathering parties, and the dinners.
-part separation
+part separation, waiting
 
 import random
 import shared_state { SharedState, Table, Tx, Visitor }
@@ -73,6 +73,11 @@ pub type Hall {
   claim dinners_are_apart(@dinners, @guests, @last_id)
   claim diners_asked_alike(@guests)
   claim no_id_is_above(@last_id, @guests)
+  claim has_one_seat_each(@parties, @guests)
+  claim every pub method { nobody_is_rushed(old self, self) }
+  claim every pub method except [start] {
+    every anyone: GuestId { not gets_ready(anyone, old self, self) }
+  }
 
 fn Hall.visit_tables(edit self, edit visitor: Visitor) {
   @guests.visit(edit visitor)
@@ -90,6 +95,7 @@ pub fn Hall.arrive(edit self) -> GuestId {
 
 pub fn Hall.leave(edit self, edit tx: Tx, guest: GuestId) {
   claim stays_in_company(guest, old self, self)
+  claim every other: GuestId { other == guest or keeps_seat(other, old self, self) }
 
   place = @guests.at(guest).place
   venue = copy @guests.at(guest).venue
@@ -125,10 +131,14 @@ pub fn Hall.moved_at(self, guest: GuestId) -> MonotonicTime { @guests.at(guest).
 
 pub fn Hall.join(edit self, edit tx: Tx, guest: GuestId, name: Str, venue: Venue) {
   claim stays_in_parties(guest, venue, old self, self)
+  claim every other: GuestId { other == guest or keeps_seat(other, old self, self) }
 
   // A guest is either seated at the table that they ask for, or refused, which changes nothing.
   claim if may_join(guest, name, venue, old self) {
-    @guests.get(guest) is some(row) and row.place is not :foyer and row.venue == venue
+    @guests.get(guest) is some(row)
+      and row.place is not :foyer
+      and row.venue == venue
+      and not row.is_ready
   } else {
     only_tells([guest], old self, self)
   }
@@ -161,14 +171,34 @@ fn Hall.sit_down(edit self, guest: GuestId, name: Str, venue: Venue) {
     }
   }
 
+  prove every other: Venue {
+    every anyone: GuestId {
+      seats_of(anyone, party_at(@parties, other))
+        == if anyone == guest { 0 } else { seats_of(anyone, party_at(old @parties, other)) }
+    }
+  }
+
   row.move_to(:gathering)
   row.venue = venue
   row.is_ready = false
+  prove waits_at(@guests, guest, venue)
+  prove every other: GuestId {
+    other == guest or identical(@guests.get(other), (old @guests).get(other))
+  }
+
+  prove parties_are_apart(@parties, @guests)
+  spec unseated = @parties
   @parties.get_or_insert(venue, []).push(Diner { name, guest })
+  prove every anyone: GuestId {
+    seats_of(anyone, party_at(@parties, venue))
+      == seats_of(anyone, party_at(unseated, venue)) + if anyone == guest { 1 } else { 0 }
+  }
 }
 
 pub fn Hall.start(edit self, edit tx: Tx, guest: GuestId) {
   claim stays_in_company(guest, old self, self)
+  claim every other: GuestId { other == guest or keeps_seat(other, old self, self) }
+  claim every other: GuestId { other == guest or not gets_ready(other, old self, self) }
 
   if @guests.at(guest).place is not :gathering { return @tell_place(edit tx, guest) }
 
@@ -185,6 +215,9 @@ pub fn Hall.start(edit self, edit tx: Tx, guest: GuestId) {
 // Begins dinner for the whole party if it's full, and otherwise for those in it who are ready.
 fn Hall.serve(edit self, edit tx: Tx, venue: Venue) {
   claim only_serves(venue, old self, self)
+  claim nobody_is_rushed(old self, self)
+  claim every guest: GuestId { keeps_seat(guest, old self, self) }
+  claim every guest: GuestId { not gets_ready(guest, old self, self) }
 
   party = @parties.at(venue)
   is_full = party.size == seat_count
@@ -260,6 +293,7 @@ fn Hall.follow_up(edit self, edit tx: Tx, id: DinnerId, messages: [Message]) {
   proved require @dinners.get(id) is some(dinner) and dinner.are_for_guests(messages)
 
   claim stays_at_dinner(id, old self, self)
+  claim only_sends_to_foyer(old @guests, @guests)
 
   @deliver(edit tx, messages)
   if @dinners.at(id).has_ended() { @clear_away(edit tx, id, @dinners.at(id).guests()) }
@@ -269,6 +303,7 @@ fn Hall.clear_away(edit self, edit tx: Tx, id: DinnerId, guests: [GuestId]) {
   proved require every guest in guests { is_nowhere_else(@guests, guest, id) }
 
   claim stays_at_dinner(id, old self, self)
+  claim only_sends_to_foyer(old @guests, @guests)
 
   @dinners.remove(id)
   move_all(edit @guests, guests, :foyer)
@@ -279,6 +314,7 @@ fn Hall.clear_away(edit self, edit tx: Tx, id: DinnerId, guests: [GuestId]) {
 
 fn Hall.announce_party(edit self, edit tx: Tx, venue: Venue) {
   claim only_tells(party_at(@parties, venue).filter_map(diner => diner.guest), old self, self)
+  claim every guest: GuestId { keeps_seat(guest, old self, self) }
 
   party = @parties.get(venue) else return
   ready = party.filter(diner => is_ready(@guests, diner))

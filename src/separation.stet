@@ -133,14 +133,10 @@ spec fn has_sat_down(guest: GuestId, venue: Venue, before: Hall, after: Hall) ->
     }
 }
 
-// Nobody is disturbed but the party at this table, who all still have a seat there.
+// Nobody is disturbed but the party at this table.
 spec fn only_serves(venue: Venue, before: Hall, after: Hall) -> Bool {
   nobody_changes_table(before.guests, after.guests) and every guest: GuestId {
-    if waits_at(before.guests, guest, venue) {
-      after.guests.get(guest) is some(row) and row.place is not :foyer
-    } else {
-      is_undisturbed(guest, before, after)
-    }
+    waits_at(before.guests, guest, venue) or is_undisturbed(guest, before, after)
   }
 }
 
@@ -151,7 +147,10 @@ pub spec fn only_tells(audience: [GuestId], before: Hall, after: Hall) -> Bool {
     and after.last_id == before.last_id
     and every guest: GuestId {
       if audience.has(guest) and before.guests.get(guest) is some(was) {
-        after.guests.get(guest) is some(now) and now.place == was.place and now.venue == was.venue
+        after.guests.get(guest) is some(now)
+          and now.place == was.place
+          and now.venue == was.venue
+          and now.is_ready == was.is_ready
       } else {
         identical(after.guests.get(guest), before.guests.get(guest))
       }
@@ -166,6 +165,7 @@ spec fn have_moved(movers: [GuestId], place: Place, before: Guests, after: Guest
         and after.get(guest) is some(now)
         and now.place == place
         and now.venue == was.venue
+        and now.is_ready == was.is_ready
     } else {
       identical(after.get(guest), before.get(guest))
     }
