@@ -1,7 +1,11 @@
 # Notes
 
 ## Open questions
-None.
+- **Does rule 18 cover someone who reads only a few KB a second?** We assume not. The server only
+  sees what a client's system accepts, and once that has a backlog, it makes room in large steps. So
+  in a flood of "Seated" lines, such a reader can accept nothing for a minute, just like one who has
+  stopped, and is disconnected. Over four minutes on loopback, that happened at 2 KB a second and
+  not at 5. Keeping their seat would mean a longer limit for clients that don't read.
 
 ## Rules that must always hold
 1. Every utensil is on the table or in exactly one hand.
@@ -71,6 +75,8 @@ None.
 - A mistyped or refused command costs no turn, and doesn't close the connection or stop the clock.
 - A connection is closed after a line of over 256 bytes, or a minute in which it accepts none of
   what it's being sent.
+- A line isn't read while a send to that connection is held up. So someone who is far behind may get
+  its answer after news of things that happened a little later.
 - A connection that falls 64 KB behind loses the unsent "Seated" lines that a later one has
   replaced, even those that answer its own commands. If any other message would still leave it that
   far behind, it's told nothing more, but keeps its seat until it has caught up or accepts nothing

@@ -37,6 +37,10 @@ ready. But a table's name can be guessed, and strangers who fill its seats begin
 is ready. So choose a name that's hard to guess. Once nobody is left waiting there, the name is free
 for a new party.
 
+If people come and go faster than you can read about it, you may miss "Seated" lines that are out of
+date. You miss nothing else, and the last one that you read gives the party as it stands. A client
+that accepts nothing of what it's sent for a minute is disconnected.
+
 You can give to anyone else at your dinner, including the house's philosophers, who use what they're
 given but never give. Nobody is asked first, and a diner who is queuing for something else goes on
 queuing. A gift can't jump a queue: while anyone is queuing for a fork, you can only give a fork to
@@ -110,8 +114,19 @@ rule below, the steps on either side are only tested:
 **Tables** (src/hall.stet, src/separation.stet)
 - You're only ever seated at the table that you asked for, with players who asked for the same one.
 - When you join, start, look, move or leave, nobody outside your party or dinner gets a message, or
-  has their seat, party or dinner changed. The same goes for the house's moves and for calling off a
-  dinner. That no message gives away another table's name is only tested.
+  has their seat, party or dinner changed. If you change tables, that's the party that you leave and
+  the one that you join. The same goes for the house's moves and for calling off a dinner. That no
+  message gives away another table's name, such as the one you moved to, is only tested.
+
+**Waiting for dinner** (src/hall.stet, src/waiting.stet)
+- You're never put into a dinner of fewer than five people unless you've said `start` since you last
+  sat down. That dinner does begin when it should is only tested.
+- While you wait, you have exactly one seat, at the table that you last joined. A `join` seats you
+  there, not ready, unless you're at dinner or someone else there has that name. Then it only gets a
+  reply.
+- Nobody else's joining, moving, starting or leaving takes your seat, or has you thrown out for
+  falling behind while you wait. That the opening of your dinner doesn't either, and that you miss
+  only "Seated" lines that are out of date, are only tested. The time limits still apply.
 
 The proofs don't rule out a bug that stops a command partway, with a panic. That would end one
 connection, or call off one dinner if it was in the house's move.
@@ -130,6 +145,11 @@ a dinner.
   (src/gift.tests).
 - Deals and seats are counted for fairness over a thousand or more seeds, and no two dinners may
   share a deal (src/game.tests, src/dinner.tests, src/hall.tests).
-- People come and go at random among three tables, and a plain model says who dines together, who is
-  told anything and who may read a table's name (src/seating.tests).
+- People come, move, get ready and go at random among three tables. A plain model says who dines
+  together, who is told anything, what each "Seated" line says and who may read a table's name
+  (src/seating.tests).
+- Silence is timed in the middle of a line, before, during and after a dinner (src/silence.tests).
+- What a slow reader is sent amid a crowd is compared with what a prompt one reads
+  (src/crowd.tests). On the built server, one waits through 25,000 visits and 25,000 moves to
+  another table and back (test/crowd.stet).
 - 600 players dine at once on the built server, half of them at named tables (test/run.stet).

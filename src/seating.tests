@@ -1,5 +1,5 @@
 // Compares the hall with a plain list of people, as they come and go among three tables. After each
-// step it checks who dines with whom, who was told anything, and who has read a table's name.
+// step it checks who dines with whom, who was told what, and who has read a table's name.
 import random
 import shared_state { Tx }
 import tasks
