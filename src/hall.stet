@@ -52,15 +52,19 @@ fn is_ready(guests: Guests, diner: Diner) -> Bool {
 type Parties = Table<Venue, List<Diner>>
 
 fn unseat(edit parties: Parties, guest: GuestId, venue: Venue) {
-  claim every other: Venue {
-    other == venue or identical(parties.get(other), (old parties).get(other))
-  }
-
+  claim only_changes_party(venue, old parties, parties)
   claim party_at(parties, venue)
     == party_at(old parties, venue).filter(diner => diner.guest != guest)
 
   parties.at_to_edit(venue).retain(diner => diner.guest != guest)
   if parties.at(venue).is_empty() { parties.remove(venue) }
+}
+
+fn add_to_party(edit parties: Parties, diner: Diner, venue: Venue) {
+  claim only_changes_party(venue, old parties, parties)
+  claim party_at(parties, venue) == party_at(old parties, venue) + [diner]
+
+  parties.get_or_insert(venue, []).push(diner)
 }
 
 pub type Hall {
@@ -165,16 +169,11 @@ fn Hall.sit_down(edit self, guest: GuestId, name: Str, venue: Venue) {
 
   edit row = @guests.at_to_edit(guest)
   if row.place is :gathering { unseat(edit @parties, guest, row.venue) }
+
+  // The guest is now in no party, and everyone else is where they were.
   prove every other: Venue {
     every diner in party_at(@parties, other) {
       diner.guest is some(stayer) and stayer != guest and waits_at(old @guests, stayer, other)
-    }
-  }
-
-  prove every other: Venue {
-    every anyone: GuestId {
-      seats_of(anyone, party_at(@parties, other))
-        == if anyone == guest { 0 } else { seats_of(anyone, party_at(old @parties, other)) }
     }
   }
 
@@ -182,17 +181,8 @@ fn Hall.sit_down(edit self, guest: GuestId, name: Str, venue: Venue) {
   row.venue = venue
   row.is_ready = false
   prove waits_at(@guests, guest, venue)
-  prove every other: GuestId {
-    other == guest or identical(@guests.get(other), (old @guests).get(other))
-  }
-
   prove parties_are_apart(@parties, @guests)
-  spec unseated = @parties
-  @parties.get_or_insert(venue, []).push(Diner { name, guest })
-  prove every anyone: GuestId {
-    seats_of(anyone, party_at(@parties, venue))
-      == seats_of(anyone, party_at(unseated, venue)) + if anyone == guest { 1 } else { 0 }
-  }
+  add_to_party(edit @parties, Diner { name, guest }, venue)
 }
 
 pub fn Hall.start(edit self, edit tx: Tx, guest: GuestId) {

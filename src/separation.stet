@@ -55,6 +55,12 @@ spec fn nobody_changes_table(before: Guests, after: Guests) -> Bool {
 
 spec fn party_at(parties: Parties, venue: Venue) -> [Diner] { parties.get(venue) else [] }
 
+spec fn only_changes_party(venue: Venue, before: Parties, after: Parties) -> Bool {
+  every other: Venue {
+    other == venue or identical(after.get(other), before.get(other))
+  }
+}
+
 // The guest isn't at dinner, and nobody else at that table has the name.
 pub spec fn may_join(guest: GuestId, name: Str, venue: Venue, hall: Hall) -> Bool {
   if hall.guests.get(guest) is some(row) and row.place is :dining(_) { return false }
