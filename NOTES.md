@@ -1,12 +1,5 @@
 # Notes
 
-## Open questions
-- **Does rule 18 cover someone who reads only a few KB a second?** We assume not. The server only
-  sees what a client's system accepts, and once that has a backlog, it makes room in large steps. So
-  in a flood of "Seated" lines, such a reader can accept nothing for a minute, just like one who has
-  stopped, and is disconnected. Over four minutes on loopback, that happened at 2 KB a second and
-  not at 5. Keeping their seat would mean a longer limit for clients that don't read.
-
 ## Rules that must always hold
 1. Every utensil is on the table or in exactly one hand.
 2. Queues are served in order, and nobody waits for a utensil that is lying on the table.
@@ -33,6 +26,8 @@
 17. I have one seat at most, at the table of my last accepted `join`. The party that I leave doesn't
     learn where I went.
 18. While I wait for dinner and keep reading, nothing that another player says costs me my seat.
+    But a client that accepts nothing for a minute is disconnected, even if it's only reading very
+    slowly.
 
 ## Other rules
 - Secret cards don't count toward a jam. It's worked out from the hands and the queues, supposing
