@@ -3,8 +3,7 @@ import random
 import shared_state { Tx }
 import server/scenarios { close, write_bytes }
 import ./hall { empty_hall }
-import ./main { receive, send, with_server }
-import ./ready { seated }
+import ./helpers { receive, seated, send, with_server }
 import ./talk { say }
 import ./wording
 

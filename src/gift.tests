@@ -1,8 +1,9 @@
 // Giving a utensil, as players meet it on the real main.
 import tasks
 import server/scenarios { checkpoint }
-import ./main { receive, send, with_server }
-import ./players { Party, expect_all_read, letters, party_after, wait_until }
+import ./helpers {
+  Party, expect_all_read, letters, party_after, receive, send, wait_until, with_server,
+}
 
 // After this, A and D hold a fork each, B and E a spoon each, and C a nutcracker.
 const opening = "fork spoon nutcracker fork spoon"

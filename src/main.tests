@@ -1,26 +1,7 @@
 // These tests run the real main on a simulated network and clock.
 import tasks
 import server/scenarios { checkpoint, close, send_sigterm, wait, write_bytes }
-
-pub fn with_server(scenario: fn()) {
-  scenarios.run(main, settings: ["--listen", "127.0.0.1:8090"], scenario)
-}
-
-// Sends text on the named connection, which stays open, and returns what arrives promptly.
-pub fn send(connection: Str, text: Str) -> Text {
-  write_bytes(connection, text, 200ms).bytes().utf8_lossy()
-}
-
-pub fn receive(connection: Str) -> Text { send(connection, "") }
-
-// Seats five people, on connections with their names, and returns the one who moves first.
-pub fn seat_five(names: [Str]) -> Text {
-  var texts = names.map(name => send(name, "join {name}\n"))
-  for at, name in names { texts[at].add(receive(name)) }
-  names[texts.find_where(text => text.contains("Your turn:")) else panic("nobody has the turn")]
-}
-
-const five: List<Str> = ["Ann", "Bob", "Cy", "Di", "Ed"]
+import ./helpers { five, receive, seat_five, send, sit_out_dinner, with_server }
 
 test "a visitor is welcomed, survives a typo, reads the menu and quits" with scenarios {
   with_server(() => {
@@ -204,17 +185,6 @@ test "a player who never moves still hears the results" with scenarios {
     wait(25m, jumps: 15_000)  // so that the timekeeper misses no tick
     expect receive("ann").contains("Dinner is over.")
   })
-}
-
-// Says nothing until dinner is over or the server hangs up, and returns all that was read.
-pub fn sit_out_dinner(connection: Str) -> Text {
-  var text = ""
-  while not text.contains("to dine again") and not text.contains("Goodbye.") {
-    wait(10s)
-    text.add(receive(connection))
-  }
-
-  text
 }
 
 test "a player who was quiet at the end of dinner can take up the invitation to dine again"

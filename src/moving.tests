@@ -1,9 +1,9 @@
 // Changing tables before dinner, as players meet it on the real main.
 import tasks
 import server/scenarios
-import ./main { receive, send, with_server }
-import ./ready { say_again, seated, with_ready }
-import ./venue { enter, expect_dinner, seated_at }
+import ./helpers {
+  enter, expect_dinner, receive, say_again, seated, seated_at, send, with_ready, with_server,
+}
 
 test "a player who mistypes a table's name can still reach her friends" with scenarios {
   with_server(() => {

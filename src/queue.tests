@@ -1,8 +1,7 @@
 // A turn in a queue, as players meet it on the real main.
 import tasks
 import server/scenarios { checkpoint, wait }
-import ./main { send, with_server }
-import ./players { column, expect_all_read, letters, party_after, wait_until }
+import ./helpers { column, expect_all_read, letters, party_after, send, wait_until, with_server }
 
 // After this, A and B hold the spoons, and C and then D are queuing for one.
 const opening = "spoon spoon spoon spoon fork"

@@ -1,16 +1,10 @@
 // Saying `start`, as players meet it on the real main.
 import tasks
 import server/scenarios
-import ./main { receive, send, with_server }
-import ./venue { enter, expect_dinner, seated_at }
-
-pub const say_again = "Say 'start' again to begin without those who aren't ready.\n"
-
-pub fn seated(names: Str, missing: Int) -> Text {
-  "Seated: {names}. Wait for {missing} more, or say 'start' to let the house fill in.\n"
+import ./helpers {
+  enter, expect_dinner, expect_served, receive, say_again, seated, seated_at, send, with_ready,
+  with_server,
 }
-
-pub fn with_ready(line: Str, names: Str) -> Text { "{line.trim_end()} Ready: {names}.\n" }
 
 test "a stranger who joins, starts and quits leaves a player waiting" with scenarios {
   with_server(() => {
@@ -52,17 +46,6 @@ fn with_two_of_three_ready(ending: fn()) {
     for name in ["Bob", "Cy"] { expect receive(name) == line }
     ending()
   })
-}
-
-// Once the speaker has said the line, the next thing that each diner reads is their dinner's
-// opening.
-fn expect_served(speaker: Str, line: Str, diners: [Text]) {
-  reply = send(speaker, "{line}\n")
-  for name in diners {
-    text = if name == speaker { reply } else { receive(name) }
-    expect text.starts_with("Dinner is served.\n") and not text.contains("Seated")
-    expect_dinner(text, diners)
-  }
 }
 
 test "the last to get ready begins dinner" with scenarios {

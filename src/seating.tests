@@ -5,9 +5,8 @@ import shared_state { Tx }
 import tasks
 import ./dinner { GuestId, turn_time }
 import ./hall { Hall, dinner_id_of, dinner_of, empty_hall }
-import ./ready { say_again, seated, with_ready }
+import ./helpers { say_again, seated, seated_at, with_ready }
 import ./talk { say }
-import ./venue { seated_at }
 
 const table_names: List<Text> = ["oak", "open"]
 

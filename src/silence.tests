@@ -1,6 +1,6 @@
 // Pauses in the middle of a line, on the real main.
 import server/scenarios { wait }
-import ./main { receive, seat_five, send, sit_out_dinner, with_server }
+import ./helpers { receive, seat_five, send, sit_out_dinner, with_server }
 
 // Expects Ann to be disconnected after this much more silence, or up to 15 seconds less.
 fn expect_allowance(time: Duration) {

@@ -1,27 +1,7 @@
 // Named tables, as players meet them on the real main.
 import tasks
 import server/scenarios { close }
-import ./house
-import ./main { receive, send, sit_out_dinner, with_server }
-
-// Connects, and returns the answer to a first line.
-pub fn enter(connection: Str, line: Str) -> Text {
-  expect receive(connection).starts_with("Welcome")
-  send(connection, "{line}\n")
-}
-
-pub fn seated_at(table_name: Str, names: Str, missing: Int) -> Text {
-  "Seated at table {table_name}: {names}. Wait for {missing} more, or say 'start' to let the house fill in.\n"
-}
-
-// Expects the opening of a dinner for just these people, with the house in the other seats.
-pub fn expect_dinner(text: Str, people: [Text]) {
-  expect text.count("Dinner is served.") == 1
-  rows = text.lines().filter(line => line.contains(" holds "))
-  diners: List<Text> = rows.map(row => "{row.trim().cut(' ').0}")
-  expect diners.size == 5
-  expect diners.filter(name => not house.names.any(each => each == name)).sorted() == people
-}
+import ./helpers { enter, expect_dinner, receive, seated_at, send, sit_out_dinner, with_server }
 
 test "a stranger's start doesn't begin a named table's dinner" with scenarios {
   with_server(() => {

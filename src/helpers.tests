@@ -1,0 +1,143 @@
+// What the tests share: talking to the real main on a simulated network and clock, the lines that
+// are often expected, and playing a dinner of five move by move.
+import server/scenarios { checkpoint, wait, write_bytes }
+import ./house
+import ./main
+import ./menu { Dish }
+
+pub fn with_server(scenario: fn()) {
+  scenarios.run(main.main, settings: ["--listen", "127.0.0.1:8090"], scenario)
+}
+
+// Sends text on the named connection, which stays open, and returns what arrives promptly.
+pub fn send(connection: Str, text: Str) -> Text {
+  write_bytes(connection, text, 200ms).bytes().utf8_lossy()
+}
+
+pub fn receive(connection: Str) -> Text { send(connection, "") }
+
+// Connects, and returns the answer to a first line.
+pub fn enter(connection: Str, line: Str) -> Text {
+  expect receive(connection).starts_with("Welcome")
+  send(connection, "{line}\n")
+}
+
+// Lets time pass until this long after a checkpoint's time.
+pub fn wait_until(start_ms: Int, time: Duration) {
+  wait(time - Duration.from_ms(checkpoint().at - start_ms))
+}
+
+pub const five: List<Str> = ["Ann", "Bob", "Cy", "Di", "Ed"]
+
+// Seats five people, on connections with their names, and returns the one who moves first.
+pub fn seat_five(names: [Str]) -> Text {
+  var texts = names.map(name => send(name, "join {name}\n"))
+  for at, name in names { texts[at].add(receive(name)) }
+  names[texts.find_where(text => text.contains("Your turn:")) else panic("nobody has the turn")]
+}
+
+// Says nothing until dinner is over or the server hangs up, and returns all that was read.
+pub fn sit_out_dinner(connection: Str) -> Text {
+  var text = ""
+  while not text.contains("to dine again") and not text.contains("Goodbye.") {
+    wait(10s)
+    text.add(receive(connection))
+  }
+
+  text
+}
+
+pub fn seated(names: Str, missing: Int) -> Text {
+  "Seated: {names}. Wait for {missing} more, or say 'start' to let the house fill in.\n"
+}
+
+pub fn seated_at(table_name: Str, names: Str, missing: Int) -> Text {
+  "Seated at table {table_name}: {names}. Wait for {missing} more, or say 'start' to let the house fill in.\n"
+}
+
+pub fn with_ready(line: Str, names: Str) -> Text { "{line.trim_end()} Ready: {names}.\n" }
+
+pub const say_again = "Say 'start' again to begin without those who aren't ready.\n"
+
+// One word from each diner's row of a scene.
+pub fn column(scene: Str, at: Int) -> List<Text> {
+  rows = scene.lines().filter(line => line.contains(" holds "))
+  rows.map(row => "{row.replace("(you)", "").words().list()[at]}")
+}
+
+// Expects the opening of a dinner for just these people, with the house in the other seats.
+pub fn expect_dinner(text: Str, people: [Text]) {
+  expect text.count("Dinner is served.") == 1
+  rows = text.lines().filter(line => line.contains(" holds "))
+  diners: List<Text> = rows.map(row => "{row.trim().cut(' ').0}")
+  expect diners.size == 5
+  expect diners.filter(name => not house.names.any(each => each == name)).sorted() == people
+}
+
+// Once the speaker has said the line, the next thing that each diner reads is their dinner's
+// opening.
+pub fn expect_served(speaker: Str, line: Str, diners: [Text]) {
+  reply = send(speaker, "{line}\n")
+  for name in diners {
+    text = if name == speaker { reply } else { receive(name) }
+    expect text.starts_with("Dinner is served.\n") and not text.contains("Seated")
+    expect_dinner(text, diners)
+  }
+}
+
+pub fn expect_all_read(told: [Text], lines: [Str]) {
+  for text in told { expect text.starts_with("{lines.join("\n")}\n") }
+}
+
+pub const letters: List<Str> = ["A", "B", "C", "D", "E"]
+
+// Five people, by seat. In all that they read, their names are replaced by A to E.
+pub type Party { names: List<Text>, pub turns: Int = 0 }
+
+// A fresh dinner, after these moves.
+pub fn party_after(moves: Str) -> Party {
+  first = seat_five(["P1", "P2", "P3", "P4", "P5"])
+  var party = Party { names: column(send(first, "look\n"), 0) }
+  party.play(moves)
+  party
+}
+
+pub fn Party.name(self, letter: Str) -> Text {
+  @names[letters.find(letter) else panic("no such seat")]
+}
+
+fn Party.lettered(self, take text: Text) -> Text {
+  for seat, name in @names { text = text.replace(name, letters[seat]) }
+  text
+}
+
+pub fn Party.say(self, letter: Str, line: Str) -> Text {
+  @lettered(send(@name(letter), "{line}\n"))
+}
+
+pub fn Party.read(self, letter: Str) -> Text { @lettered(receive(@name(letter))) }
+
+// Makes the next move, and returns what each seat then reads.
+pub fn Party.move(edit self, line: Str) -> List<Text> {
+  mover = letters[@turns % 5]
+  reply = @say(mover, line)
+  expect reply.starts_with("{mover} ")
+  @turns += 1
+  letters.map(letter => if letter == mover { reply } else { @read(letter) })
+}
+
+pub fn Party.play(edit self, moves: Str) {
+  for move in moves.words() { _ = @move(move) }
+}
+
+pub fn Party.tokens(self) -> Text { column(@say("E", "look"), 1).join(" ") }
+
+pub fn Party.cards(self, letter: Str) -> List<Text> {
+  scene = @say(letter, "look")
+  scene.lines().filter_map(line => "{(try line.strip_prefix("Your card: ")).cut(' ').0}")
+}
+
+pub fn Party.missing_card(self, letter: Str) -> Text {
+  cards = @cards(letter)
+  Dish.all.filter(dish => not cards.has(dish.name))[0].name
+}
