@@ -2,7 +2,8 @@
 import tasks
 import server/scenarios { checkpoint }
 import ./helpers {
-  Party, expect_all_read, letters, party_after, receive, send, wait_until, with_server,
+  Party, expect_all_read, hands_in, letters, party_after, receive, rows, send, wait_until,
+  with_server,
 }
 
 // After this, A and D hold a fork each, B and E a spoon each, and C a nutcracker.
@@ -18,11 +19,6 @@ fn Party.give(edit self, utensil: Str, to: Str) -> List<Text> {
   told
 }
 
-// What each seat holds in a scene.
-fn hands(scene: Str) -> List<Text> {
-  scene.lines().filter_map(line => "{try line.cut_text(" holds ").1}")
-}
-
 test "a gift moves a utensil and uses a turn, and changes no tokens or cards" with scenarios {
   with_server(() => {
     var party = party_after("")
@@ -30,7 +26,7 @@ test "a gift moves a utensil and uses a turn, and changes no tokens or cards" wi
     party.play(opening)
     told = party.move("GIVE Fork {party.name("B").upper_ascii()}")
     expect_all_read(told, ["A gives a fork to B."])
-    expect hands(told[1])[..2] == ["nothing", "1 fork and 1 spoon"]
+    expect hands_in(told[1])[..2] == ["nothing", "1 fork and 1 spoon"]
     expect told[1].contains("\nOn the table: 1 fork and 1 nutcracker\n")
     expect party.tokens() == "20 20 20 20 20"
     expect letters.map(letter => party.cards(letter)) == dealt
@@ -49,9 +45,9 @@ test "a diner with two forks gives just one, and may be given it back" with scen
     }
 
     party.play("nutcracker")
-    expect hands(party.give("fork", "B")[1])
+    expect hands_in(party.give("fork", "B")[1])
       == ["1 fork", "1 fork", "1 spoon", "nothing", "1 fork, 1 spoon and 2 nutcrackers"]
-    expect hands(party.give("fork", "A")[2])[..2] == ["2 forks", "nothing"]
+    expect hands_in(party.give("fork", "A")[2])[..2] == ["2 forks", "nothing"]
   })
 }
 
@@ -59,7 +55,7 @@ test "a diner in a queue can be given another utensil, but can't give one" with 
   with_server(() => {
     var party = party_after("{opening} spoon nutcracker")
     scene = party.give("nutcracker", "A")[3]
-    expect hands(scene)[0] == "1 fork and 1 nutcracker"
+    expect hands_in(scene)[0] == "1 fork and 1 nutcracker"
     expect scene.contains("\nQueue for a spoon: A\n")
 
     _ = party.give("fork", "C")
@@ -90,7 +86,7 @@ test "the first refusal that applies is given to the giver alone, and costs no t
     expect party.say("B", "give spoon zed") == "Sorry, it isn't your turn.\n"
     for letter in letters { expect party.read(letter) == "" }
     scene = party.say("B", "look")
-    expect scene.ends_with("It's A's turn.\n") and hands(scene)[0] == "1 fork"
+    expect scene.ends_with("It's A's turn.\n") and hands_in(scene)[0] == "1 fork"
 
     _ = receive("new")
     expect send("new", "give\n") == advice
@@ -114,7 +110,7 @@ test "the house eats with what it's given for a player who has left" with scenar
 
     began = checkpoint().at
     expect party.say("E", party.gift("spoon", "A")).ends_with("E gives a spoon to A.\n")
-    expect hands(party.say("E", "look"))[0] == "3 forks, 2 spoons and 1 nutcracker"
+    expect hands_in(party.say("E", "look"))[0] == "3 forks, 2 spoons and 1 nutcracker"
     wait_until(began, 1s)
     expect party.read("E").starts_with("A eats ")
     expect party.say("E", "look").contains("On the table: 3 forks, 2 spoons and 2 nutcrackers\n")
@@ -131,8 +127,8 @@ test "one of the house's philosophers can be given a utensil" with scenarios {
       text = send("ann", "give fork KANT\nfork\nwait\n")
     }
 
-    row = send("ann", "look\n").lines().first_where(line => line.starts_with("  Kant "))
-    expect row is some(shown) and shown.contains(" fork")
+    row = rows(send("ann", "look\n")).first_where(each => each.name == "Kant")
+    expect row is some(shown) and shown.hand.contains(" fork")
   })
 }
 
@@ -146,7 +142,7 @@ test "a utensil that people are queuing for can only be given to the first of th
 
     for letter in letters { expect party.read(letter) == "" }
     scene = party.give("spoon", "C")[1]
-    expect hands(scene) == ["nothing", "1 spoon", "1 spoon", "nothing", "1 fork"]
+    expect hands_in(scene) == ["nothing", "1 spoon", "1 spoon", "nothing", "1 fork"]
     expect scene.contains("\nQueue for a spoon: D\n")
 
     // C has an ordinary turn, and D now pays C in place of A.
@@ -184,7 +180,7 @@ test "a gift that races the clock and its recipient's leaving is made once, or n
     expect told[0].count("Sorry, it isn't your turn.") == 1 + Int(was_late)
     expect told[2].count("Sorry, it isn't your turn.") == 1
     expect party.read("E").count(" gives ") == Int(not was_late)
-    expect hands(party.say("E", "look"))[2]
+    expect hands_in(party.say("E", "look"))[2]
       == if was_late { "1 nutcracker" } else { "1 fork and 1 nutcracker" }
   })
 }

@@ -1,4 +1,5 @@
 import clock { FakeRandom }
+import ./helpers { names_in }
 import ./outbox { max_outbox_size }
 
 pub fn empty_hall() -> Hall { Hall {} }
@@ -137,7 +138,7 @@ fn Hall.dine_alone(edit self) -> Text {
 
 fn expect_variety(openings: [Text]) {
   hands = openings.map(text => text.lines().filter(line => line.contains("Your card:")).join(""))
-  seatings = openings.map(text => text.lines().filter(line => line.contains(" holds ")).join(""))
+  seatings = openings.map(text => names_in(text))
   expect Set.of(hands).size > openings.size / 2
   expect Set.of(seatings).size > openings.size / 2
 }

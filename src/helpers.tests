@@ -36,6 +36,23 @@ pub fn seat_five(names: [Str]) -> Text {
   names[texts.find_where(text => text.contains("Your turn:")) else panic("nobody has the turn")]
 }
 
+// Makes the first move on offer at each turn, until dinner is over. `opening` is what the player
+// has read so far. Returns that and all that follows.
+pub fn play_out_dinner(connection: Str, opening: Str) -> Text {
+  var latest: Text = opening, whole: Text = opening
+  while not latest.contains("Dinner is over.") {
+    expect not latest.contains("Sorry") and not latest.contains("lost in thought")
+    latest = match latest.cut_text("Your turn: ").1 {
+      some(moves) => send(connection, "{moves.cut('|').0.trim()}\n")
+      none => receive(connection)
+    }
+
+    whole.add(latest)
+  }
+
+  whole
+}
+
 // Says nothing until dinner is over or the server hangs up, and returns all that was read.
 pub fn sit_out_dinner(connection: Str) -> Text {
   var text = ""
@@ -47,29 +64,37 @@ pub fn sit_out_dinner(connection: Str) -> Text {
   text
 }
 
-pub fn seated(names: Str, missing: Int) -> Text {
-  "Seated: {names}. Wait for {missing} more, or say 'start' to let the house fill in.\n"
+// A "Seated" line. The open table is "".
+pub fn seated(names: Str, missing: Int, at: Str = "", ready: Str = "") -> Text {
+  var line = "Seated"
+  if at != "" { line.add(" at table {at}") }
+  line.add(": {names}. Wait for {missing} more, or say 'start' to let the house fill in.")
+  if ready != "" { line.add(" Ready: {ready}.") }
+  "{line}\n"
 }
-
-pub fn seated_at(table_name: Str, names: Str, missing: Int) -> Text {
-  "Seated at table {table_name}: {names}. Wait for {missing} more, or say 'start' to let the house fill in.\n"
-}
-
-pub fn with_ready(line: Str, names: Str) -> Text { "{line.trim_end()} Ready: {names}.\n" }
 
 pub const say_again = "Say 'start' again to begin without those who aren't ready.\n"
 
-// One word from each diner's row of a scene.
-pub fn column(scene: Str, at: Int) -> List<Text> {
-  rows = scene.lines().filter(line => line.contains(" holds "))
-  rows.map(row => "{row.replace("(you)", "").words().list()[at]}")
+// One diner in a scene, such as "  Bob (you)  20 tokens  holds 1 fork".
+pub data Row { name: Text, tokens: Int, hand: Text }
+
+pub fn rows(scene: Str) -> List<Row> {
+  scene.lines().filter_map(line => {
+    (diner, held) = line.cut_text(" holds ")
+    hand = try held
+    [name, tokens, _] = diner.words().filter(word => word != "(you)") else panic("it isn't a row")
+    Row { name, tokens: tokens.to_int() else panic("the tokens aren't a number"), hand }
+  })
 }
+
+pub fn names_in(scene: Str) -> List<Text> { rows(scene).map(row => row.name) }
+
+pub fn hands_in(scene: Str) -> List<Text> { rows(scene).map(row => row.hand) }
 
 // Expects the opening of a dinner for just these people, with the house in the other seats.
 pub fn expect_dinner(text: Str, people: [Text]) {
   expect text.count("Dinner is served.") == 1
-  rows = text.lines().filter(line => line.contains(" holds "))
-  diners: List<Text> = rows.map(row => "{row.trim().cut(' ').0}")
+  diners = names_in(text)
   expect diners.size == 5
   expect diners.filter(name => not house.names.any(each => each == name)).sorted() == people
 }
@@ -97,7 +122,7 @@ pub type Party { names: List<Text>, pub turns: Int = 0 }
 // A fresh dinner, after these moves.
 pub fn party_after(moves: Str) -> Party {
   first = seat_five(["P1", "P2", "P3", "P4", "P5"])
-  var party = Party { names: column(send(first, "look\n"), 0) }
+  var party = Party { names: names_in(send(first, "look\n")) }
   party.play(moves)
   party
 }
@@ -130,7 +155,7 @@ pub fn Party.play(edit self, moves: Str) {
   for move in moves.words() { _ = @move(move) }
 }
 
-pub fn Party.tokens(self) -> Text { column(@say("E", "look"), 1).join(" ") }
+pub fn Party.tokens(self) -> Text { rows(@say("E", "look")).map(row => "{row.tokens}").join(" ") }
 
 pub fn Party.cards(self, letter: Str) -> List<Text> {
   scene = @say(letter, "look")

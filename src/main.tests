@@ -1,7 +1,9 @@
 // These tests run the real main on a simulated network and clock.
 import tasks
 import server/scenarios { checkpoint, close, send_sigterm, wait, write_bytes }
-import ./helpers { five, receive, seat_five, send, sit_out_dinner, with_server }
+import ./helpers {
+  five, names_in, play_out_dinner, receive, seat_five, send, sit_out_dinner, with_server,
+}
 
 test "a visitor is welcomed, survives a typo, reads the menu and quits" with scenarios {
   with_server(() => {
@@ -89,8 +91,8 @@ test "even the shortest message reaches the other players at once" with scenario
   with_server(() => {
     names = ["A", "B", "C", "D", "E"]
     first = seat_five(names)
-    rows = send(first, "look\n").lines().filter(line => line.contains(" holds "))
-    (second, last) = (rows[1].trim()[..1], rows[4].trim()[..1])
+    order = names_in(send(first, "look\n"))
+    (second, last) = (order[1], order[4])
 
     // The house has the next turn, so nothing follows the report.
     close(second)
@@ -154,15 +156,7 @@ test "the house takes over from a player whose connection drops" with scenarios 
 
 test "one player dines with the house to the end, and sits down again" with scenarios {
   with_server(() => {
-    var text = send("ann", "join ann\nstart\n")
-    while not text.contains("Dinner is over.") {
-      expect not text.contains("Sorry") and not text.contains("lost in thought")
-      text = match text.cut_text("Your turn: ").1 {
-        some(moves) => send("ann", "{moves.cut('|').0.trim()}\n")
-        none => receive("ann")
-      }
-    }
-
+    text = play_out_dinner("ann", send("ann", "join ann\nstart\n"))
     expect text.ends_with("Say 'join NAME' to dine again, or 'quit'.\n")
     expect send("ann", "join ann\n").starts_with("Seated: Ann.")
   })

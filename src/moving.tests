@@ -2,15 +2,15 @@
 import tasks
 import server/scenarios
 import ./helpers {
-  enter, expect_dinner, receive, say_again, seated, seated_at, send, with_ready, with_server,
+  enter, expect_dinner, expect_served, receive, say_again, seated, send, with_server,
 }
 
 test "a player who mistypes a table's name can still reach her friends" with scenarios {
   with_server(() => {
     _ = enter("bob", "join bob oak")
     _ = enter("ann", "join ann okk")
-    expect send("ann", "join ann oak\n") == seated_at("oak", "Bob and Ann", 3)
-    expect receive("bob") == seated_at("oak", "Bob and Ann", 3)
+    expect send("ann", "join ann oak\n") == seated("Bob and Ann", 3, at: "oak")
+    expect receive("bob") == seated("Bob and Ann", 3, at: "oak")
   })
 }
 
@@ -21,11 +21,11 @@ test "a player who moves is no longer ready, and the party that she leaves isn't
     _ = enter("cy", "join cy okk")
     _ = enter("ann", "join ann okk\nstart")
     _ = receive("cy")
-    line = seated_at("oak", "Bob and Ann", 3)
+    line = seated("Bob and Ann", 3, at: "oak")
     expect send("ann", "join ann oak\n") == line
     expect receive("bob") == line
-    expect receive("cy") == seated_at("okk", "Cy", 4)
-    expect send("ann", "start\n") == with_ready(line, "Ann") + say_again
+    expect receive("cy") == seated("Cy", 4, at: "okk")
+    expect send("ann", "start\n") == seated("Bob and Ann", 3, at: "oak", ready: "Ann") + say_again
   })
 }
 
@@ -37,14 +37,9 @@ test "a move that fills a table begins its dinner" with scenarios {
     _ = send("Cy", "start\n")
     for name in diners { _ = receive(name) }
 
-    for name in diners {
-      text = if name == "Ann" { send(name, "join ann oak\n") } else { receive(name) }
-      expect text.starts_with("Dinner is served.")
-      expect_dinner(text, diners)
-    }
-
+    expect_served("Ann", "join ann oak", diners)
     expect send("Ann", "join ann okk\n") == "Sorry, your dinner has already begun.\n"
-    expect receive("Cy") == with_ready(seated_at("okk", "Cy", 4), "Cy")
+    expect receive("Cy") == seated("Cy", 4, at: "okk", ready: "Cy")
   })
 }
 
@@ -67,8 +62,8 @@ test "a join that's refused changes nothing, and one for the same table goes to 
     if each(false, true) { return expect_dinner(send("bob", "start\n"), ["Ann", "Bob"]) }
 
     name = each("Anna", "Ann")
-    expect send("ann", "join {name} elm\n") == seated_at("elm", "Bob and {name}", 3)
-    expect receive("bob") == seated_at("elm", "Bob and {name}", 3)
+    expect send("ann", "join {name} elm\n") == seated("Bob and {name}", 3, at: "elm")
+    expect receive("bob") == seated("Bob and {name}", 3, at: "elm")
   })
 }
 
@@ -76,7 +71,7 @@ test "a player can move to the open table, and leaves nothing behind" with scena
   with_server(() => {
     _ = enter("mary", "join mary ann")
     expect send("mary", "join maryann\n") == seated("Maryann", 4)
-    expect enter("bob", "join bob ann") == seated_at("ann", "Bob", 4)
+    expect enter("bob", "join bob ann") == seated("Bob", 4, at: "ann")
     expect_dinner(send("mary", "start\n"), ["Maryann"])
   })
 }
@@ -91,7 +86,7 @@ test "of three who move at once to a table's last seat, one dines and two wait t
     texts = simulate(only: [], () => tasks.map_index(3, at => send("p{at}", "join p{at} oak\n")))
     expect texts.count(text => text.contains("Dinner is served.")) == 1
     expect enter("ann", "join ann oak").contains("Wait for 2 more")
-    expect enter("bob", "join bob elm") == seated_at("elm", "Bob", 4)
+    expect enter("bob", "join bob elm") == seated("Bob", 4, at: "elm")
   })
 }
 

@@ -1,7 +1,7 @@
 // A turn in a queue, as players meet it on the real main.
 import tasks
 import server/scenarios { checkpoint, wait }
-import ./helpers { column, expect_all_read, letters, party_after, send, wait_until, with_server }
+import ./helpers { expect_all_read, hands_in, letters, party_after, send, wait_until, with_server }
 
 // After this, A and B hold the spoons, and C and then D are queuing for one.
 const opening = "spoon spoon spoon spoon fork"
@@ -54,7 +54,7 @@ test "a fold changes a card in secret, and passes on what was held" with scenari
 
     // B goes on to read their own cards.
     for text in told { expect not text.cut_text("Your card:").0.contains(dealt[0]) }
-    expect column(told[1], 4)[0] == "nothing"
+    expect hands_in(told[1])[0] == "nothing"
     expect party.cards("A")[1] == dealt[1]
     expect party.tokens() == "20 20 20 20 20"
 

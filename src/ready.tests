@@ -2,8 +2,7 @@
 import tasks
 import server/scenarios
 import ./helpers {
-  enter, expect_dinner, expect_served, receive, say_again, seated, seated_at, send, with_ready,
-  with_server,
+  enter, expect_dinner, expect_served, receive, say_again, seated, send, with_server,
 }
 
 test "a stranger who joins, starts and quits leaves a player waiting" with scenarios {
@@ -41,7 +40,7 @@ fn with_two_of_three_ready(ending: fn()) {
     for name in ["Ann", "Bob", "Cy"] { _ = enter(name, "join {name} oak") }
     _ = send("Cy", "start\n")
     for name in ["Ann", "Bob"] { _ = receive(name) }
-    line = with_ready(seated_at("oak", "Ann, Bob and Cy", 2), "Ann and Cy")
+    line = seated("Ann, Bob and Cy", 2, at: "oak", ready: "Ann and Cy")
     expect send("Ann", "start\n") == line + say_again
     for name in ["Bob", "Cy"] { expect receive(name) == line }
     ending()
@@ -55,7 +54,7 @@ test "the last to get ready begins dinner" with scenarios {
 test "a second start begins a dinner of just those who are ready" with scenarios {
   with_two_of_three_ready(() => {
     expect_served("Cy", "start", ["Ann", "Cy"])
-    expect receive("Bob") == seated_at("oak", "Bob", 4)
+    expect receive("Bob") == seated("Bob", 4, at: "oak")
   })
 }
 
@@ -63,7 +62,7 @@ test "someone leaving doesn't begin dinner, even if all the rest are ready" with
   with_two_of_three_ready(() => {
     _ = send("Bob", "quit\n")
     for name in ["Ann", "Cy"] {
-      expect receive(name) == with_ready(seated_at("oak", "Ann and Cy", 3), "Ann and Cy")
+      expect receive(name) == seated("Ann and Cy", 3, at: "oak", ready: "Ann and Cy")
     }
 
     expect_served(each("Ann", "Cy"), "start", ["Ann", "Cy"])

@@ -5,7 +5,7 @@ import shared_state { Tx }
 import tasks
 import ./dinner { GuestId, turn_time }
 import ./hall { Hall, dinner_id_of, dinner_of, empty_hall }
-import ./helpers { say_again, seated, seated_at, with_ready }
+import ./helpers { say_again, seated }
 import ./talk { say }
 
 const table_names: List<Text> = ["oak", "open"]
@@ -115,12 +115,7 @@ fn listed(people: [Person]) -> Text {
 fn Model.seated_line(self, table_name: Text) -> Text {
   party = @sitting_order.map(at => @people[at]).filter(person => person.waits_at == table_name)
   ready = party.filter(person => person.has_said_start)
-  line = match table_name {
-    "" => seated(listed(party), 5 - party.size)
-    else => seated_at(table_name, listed(party), 5 - party.size)
-  }
-
-  if ready.is_empty() { line } else { with_ready(line, listed(ready)) }
+  seated(listed(party), 5 - party.size, at: table_name, ready: listed(ready))
 }
 
 fn Model.expect_agreement(edit self, audience: [Int]) {

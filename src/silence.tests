@@ -1,6 +1,6 @@
 // Pauses in the middle of a line, on the real main.
 import server/scenarios { wait }
-import ./helpers { receive, seat_five, send, sit_out_dinner, with_server }
+import ./helpers { five, receive, seat_five, send, sit_out_dinner, with_server }
 
 // Expects Ann to be disconnected after this much more silence, or up to 15 seconds less.
 fn expect_allowance(time: Duration) {
@@ -12,7 +12,7 @@ fn expect_allowance(time: Duration) {
 
 test "a pause in typing costs a player her turn, but not her seat" with scenarios {
   with_server(() => {
-    first = seat_five(["Ann", "Bob", "Cy", "Di", "Ed"])
+    first = seat_five(five)
     expect send(first, "lo") == ""
     wait(60s)
     expect receive(first).starts_with("{first} is lost in thought, so the house makes this move.")

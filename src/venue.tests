@@ -1,7 +1,9 @@
 // Named tables, as players meet them on the real main.
 import tasks
 import server/scenarios { close }
-import ./helpers { enter, expect_dinner, receive, seated_at, send, sit_out_dinner, with_server }
+import ./helpers {
+  enter, expect_dinner, play_out_dinner, receive, seated, send, sit_out_dinner, with_server,
+}
 
 test "a stranger's start doesn't begin a named table's dinner" with scenarios {
   with_server(() => {
@@ -12,8 +14,8 @@ test "a stranger's start doesn't begin a named table's dinner" with scenarios {
     expect_dinner(send("zed", "start\n"), ["Zed"])
     expect receive("ann") == ""
 
-    expect enter("bob", "JOIN Bob OAK") == seated_at("oak", "Ann and Bob", 3)
-    expect receive("ann") == seated_at("oak", "Ann and Bob", 3)
+    expect enter("bob", "JOIN Bob OAK") == seated("Ann and Bob", 3, at: "oak")
+    expect receive("ann") == seated("Ann and Bob", 3, at: "oak")
   })
 }
 
@@ -34,7 +36,7 @@ test "two groups who arrive in turn each dine together" with scenarios {
     for n in 1..=3 { expect receive("a{n}") == "" }
 
     at_oak: List<Text> = ["A1", "A2", "A3", "A4", "A5"]
-    expect enter("a4", "join a4 oak") == seated_at("oak", "A1, A2, A3 and A4", 1)
+    expect enter("a4", "join a4 oak") == seated("A1, A2, A3 and A4", 1, at: "oak")
     expect_dinner(enter("a5", "join a5 oak"), at_oak)
     for n in 1..=4 { expect_dinner(receive("a{n}"), at_oak) }
   })
@@ -60,7 +62,7 @@ test "a friend who joins just as dinner is started is either waited for or begin
     _ = receive("bob")
     lines = [("ann", "start\n"), ("bob", "join bob oak\n")]
     texts = simulate(only: [], () => tasks.map_index(2, i => send(lines[i].0, lines[i].1)))
-    if texts[1] == seated_at("oak", "Bob", 4) {
+    if texts[1] == seated("Bob", 4, at: "oak") {
       expect_dinner(texts[0], ["Ann"])
     } else {
       for text in texts { expect text.contains("Ready: Ann.\n") }
@@ -73,10 +75,10 @@ test "a name is only taken in its own party, and a join at dinner moves nobody" 
   with_server(() => {
     _ = enter("first", "join ann oak")
     expect enter("second", "join ann oak") == "Sorry, someone at this table has that name.\n"
-    expect send("second", "join ann elm\n") == seated_at("elm", "Ann", 4)
+    expect send("second", "join ann elm\n") == seated("Ann", 4, at: "elm")
 
-    expect enter("bob", "join bob oak") == seated_at("oak", "Ann and Bob", 3)
-    expect receive("first") == seated_at("oak", "Ann and Bob", 3)
+    expect enter("bob", "join bob oak") == seated("Ann and Bob", 3, at: "oak")
+    expect receive("first") == seated("Ann and Bob", 3, at: "oak")
     _ = send("bob", "start\n")
     expect_dinner(send("first", "start\n"), ["Ann", "Bob"])
     expect send("first", "join amy elm\n").contains("Sorry, your dinner has already begun.\n")
@@ -89,28 +91,22 @@ test "a table's name is free once its last person leaves" with scenarios {
     _ = enter("ann", "join ann oak")
     _ = enter("bob", "join bob oak")
     close("ann")
-    expect receive("bob") == seated_at("oak", "Bob", 4)
+    expect receive("bob") == seated("Bob", 4, at: "oak")
     expect send("bob", "quit\n") == "Goodbye.\n"
-    expect enter("cy", "join cy oak") == seated_at("oak", "Cy", 4)
+    expect enter("cy", "join cy oak") == seated("Cy", 4, at: "oak")
   })
 }
 
 test "a name is free once its dinner begins, and the diners are invited back to it" with scenarios {
   with_server(() => {
-    var text = enter("ann", "join ann oak\nstart")
-    expect enter("bob", "join bob oak") == seated_at("oak", "Bob", 4)
-    while not text.contains("Dinner is over.") {
-      expect not text.contains("Sorry") and not text.contains("Bob")
-      text = match text.cut_text("Your turn: ").1 {
-        some(moves) => send("ann", "{moves.cut('|').0.trim()}\n")
-        none => receive("ann")
-      }
-    }
-
+    opening = enter("ann", "join ann oak\nstart")
+    expect enter("bob", "join bob oak") == seated("Bob", 4, at: "oak")
+    text = play_out_dinner("ann", opening)
+    expect not text.contains("Bob")
     expect text.ends_with("\nSay 'join NAME oak' to dine again, or 'quit'.\n")
     expect receive("bob") == ""
-    expect send("ann", "join ann oak\n") == seated_at("oak", "Bob and Ann", 3)
-    expect receive("bob") == seated_at("oak", "Bob and Ann", 3)
+    expect send("ann", "join ann oak\n") == seated("Bob and Ann", 3, at: "oak")
+    expect receive("bob") == seated("Bob and Ann", 3, at: "oak")
   })
 }
 
@@ -143,7 +139,7 @@ test "an ill-formed join seats nobody, and a table's name may have 16 letters" w
     line: Text = each("join ann oak elm", "join ann oak!", "join ann {longest}t", "join", "join a!")
     expect enter("ann", line) == refusal
     expect send("ann", "start\n") == "Sorry, you have no seat. Say 'join NAME' first.\n"
-    expect send("ann", "join ann {longest}\n") == seated_at(longest, "Ann", 4)
+    expect send("ann", "join ann {longest}\n") == seated("Ann", 4, at: longest)
     expect send("ann", "{line}\n") == refusal
   })
 }
@@ -151,7 +147,7 @@ test "an ill-formed join seats nobody, and a table's name may have 16 letters" w
 test "a table called open isn't the open table" with scenarios {
   with_server(() => {
     _ = enter("zed", "join zed")
-    expect enter("ann", "join ann open") == seated_at("open", "Ann", 4)
+    expect enter("ann", "join ann open") == seated("Ann", 4, at: "open")
     expect receive("zed") == ""
   })
 }
