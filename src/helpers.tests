@@ -117,33 +117,33 @@ pub fn expect_all_read(told: [Text], lines: [Str]) {
 pub const letters: List<Str> = ["A", "B", "C", "D", "E"]
 
 // Five people, by seat. In all that they read, their names are replaced by A to E.
-pub type Party { names: List<Text>, pub turns: Int = 0 }
+pub type Diners { names: List<Text>, pub turns: Int = 0 }
 
 // A fresh dinner, after these moves.
-pub fn party_after(moves: Str) -> Party {
+pub fn diners_after(moves: Str) -> Diners {
   first = seat_five(["P1", "P2", "P3", "P4", "P5"])
-  var party = Party { names: names_in(send(first, "look\n")) }
-  party.play(moves)
-  party
+  var diners = Diners { names: names_in(send(first, "look\n")) }
+  diners.play(moves)
+  diners
 }
 
-pub fn Party.name(self, letter: Str) -> Text {
+pub fn Diners.name(self, letter: Str) -> Text {
   @names[letters.find(letter) else panic("no such seat")]
 }
 
-fn Party.lettered(self, take text: Text) -> Text {
+fn Diners.lettered(self, take text: Text) -> Text {
   for seat, name in @names { text = text.replace(name, letters[seat]) }
   text
 }
 
-pub fn Party.say(self, letter: Str, line: Str) -> Text {
+pub fn Diners.say(self, letter: Str, line: Str) -> Text {
   @lettered(send(@name(letter), "{line}\n"))
 }
 
-pub fn Party.read(self, letter: Str) -> Text { @lettered(receive(@name(letter))) }
+pub fn Diners.read(self, letter: Str) -> Text { @lettered(receive(@name(letter))) }
 
 // Makes the next move, and returns what each seat then reads.
-pub fn Party.move(edit self, line: Str) -> List<Text> {
+pub fn Diners.move(edit self, line: Str) -> List<Text> {
   mover = letters[@turns % 5]
   reply = @say(mover, line)
   expect reply.starts_with("{mover} ")
@@ -151,18 +151,18 @@ pub fn Party.move(edit self, line: Str) -> List<Text> {
   letters.map(letter => if letter == mover { reply } else { @read(letter) })
 }
 
-pub fn Party.play(edit self, moves: Str) {
+pub fn Diners.play(edit self, moves: Str) {
   for move in moves.words() { _ = @move(move) }
 }
 
-pub fn Party.tokens(self) -> Text { rows(@say("E", "look")).map(row => "{row.tokens}").join(" ") }
+pub fn Diners.tokens(self) -> Text { rows(@say("E", "look")).map(row => "{row.tokens}").join(" ") }
 
-pub fn Party.cards(self, letter: Str) -> List<Text> {
+pub fn Diners.cards(self, letter: Str) -> List<Text> {
   scene = @say(letter, "look")
   scene.lines().filter_map(line => "{(try line.strip_prefix("Your card: ")).cut(' ').0}")
 }
 
-pub fn Party.missing_card(self, letter: Str) -> Text {
+pub fn Diners.missing_card(self, letter: Str) -> Text {
   cards = @cards(letter)
   Dish.all.filter(dish => not cards.has(dish.name))[0].name
 }
