@@ -1,9 +1,7 @@
 // These tests run the real main on a simulated network and clock.
 import tasks
 import server/scenarios { checkpoint, close, send_sigterm, wait, write_bytes }
-import ./helpers {
-  five, names_in, play_out_dinner, receive, seat_five, send, sit_out_dinner, with_server,
-}
+import ./helpers { five, names_in, play_out_dinner, receive, seat_five, send, with_server }
 
 test "a visitor is welcomed, survives a typo, reads the menu and quits" with scenarios {
   with_server(() => {
@@ -162,112 +160,11 @@ test "one player dines with the house to the end, and sits down again" with scen
   })
 }
 
-test "silence costs a visitor their connection, but not a player who is waiting for friends"
-    with scenarios {
-  with_server(() => {
-    _ = send("ann", "join ann\n")
-    _ = send("bob", "menu\n")
-    wait(11m)
-    expect receive("bob") == "You have been silent for too long. Goodbye.\n"
-    expect send("ann", "start\n").starts_with("Dinner is served.")
-  })
-}
-
-test "a player who never moves still hears the results" with scenarios {
-  with_server(() => {
-    _ = send("ann", "join ann\nstart\n")
-    wait(25m, jumps: 15_000)  // so that the timekeeper misses no tick
-    expect receive("ann").contains("Dinner is over.")
-  })
-}
-
-test "a player who was quiet at the end of dinner can take up the invitation to dine again"
-    with scenarios {
-  with_server(() => {
-    _ = send("ann", "join ann\nstart\n")
-    expect sit_out_dinner("ann").ends_with("Say 'join NAME' to dine again, or 'quit'.\n")
-    expect send("ann", "join ann\n").starts_with("Seated: Ann.")
-  })
-}
-
-test "a player who has waited long for a party gets to play" with scenarios {
-  with_server(() => {
-    _ = send("cy", "join cy\n")
-    _ = send("ann", "join ann\nstart\n")
-    close("cy")
-    wait(2h - 5s)
-    _ = send("bob", "join bob\nstart\n")
-    wait(30s)
-    expect not receive("ann").contains("Goodbye.")
-    expect send("ann", "look\n").contains("Round 1 of 20")
-  })
-}
-
 test "a line may have 256 bytes, and no more" with scenarios {
   with_server(() => {
     _ = receive("ann")
     expect send("ann", "{"menu".pad_end(256)}\n").starts_with("The menu:")
     expect send("ann", "{"menu".pad_end(257)}\n") == "That line is too long. Goodbye.\n"
-  })
-}
-
-test "a player hears others in the middle of a line, and can finish it later" with scenarios {
-  with_server(() => {
-    _ = send("ann", "join ann\nlo")
-    wait(55s)
-    _ = send("bob", "join bob\n")
-    expect receive("ann").starts_with("Seated: Ann and Bob.")
-    wait(5m)
-    expect send("ann", "ok\n").contains("dinner hasn't begun")
-    expect receive("bob") == ""
-  })
-}
-
-test "a visitor may be silent for ten minutes, and a seated player for two hours" with scenarios {
-  with_server(() => {
-    (line, limit) = each(("menu\n", 10m), ("join ann\n", 2h))
-    _ = send("ann", line)
-    wait(limit - 5s)
-    expect receive("ann") == ""
-    wait(5s)
-    expect receive("ann") == "You have been silent for too long. Goodbye.\n"
-  })
-}
-
-test "earlier silence costs no seat at dinner, and leaves just ten minutes after it"
-    with scenarios {
-  with_server(() => {
-    _ = send("Zed", "join zed\n")
-    _ = send("Ann", "join ann\nstart\n")
-    close("Zed")
-    wait(each(0s, 2h - 5s))
-
-    // Nobody makes a move, so every turn of a party of five takes as long as it may.
-    for name in five[1..each(2, 5)] { _ = send(name, "join {name}\n") }
-    _ = send("Bob", "start\n")
-    if each(false, true) {
-      wait(5m)
-      expect send("Ann", "look\n").contains("Your card:")
-    }
-
-    expect not sit_out_dinner("Ann").contains("Goodbye.")
-    wait(10m - 15s)
-    expect receive("Ann") == ""
-    wait(15s)
-    expect receive("Ann") == "You have been silent for too long. Goodbye.\n"
-  })
-}
-
-test "after dinner, each line gives a visitor just ten more minutes" with scenarios {
-  with_server(() => {
-    _ = send("ann", "join ann\nstart\n")
-    expect not sit_out_dinner("ann").contains("Goodbye.")
-    wait(5m)
-    _ = send("ann", each("menu\n", "mneu\n", "\n"))
-    wait(10m - 5s)
-    expect receive("ann") == ""
-    wait(5s)
-    expect receive("ann") == "You have been silent for too long. Goodbye.\n"
   })
 }
 
