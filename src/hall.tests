@@ -39,16 +39,6 @@ test "nothing is kept once everyone has left" {
   expect hall.dinners.is_empty() and hall.guests.is_empty() and hall.parties.is_empty()
 }
 
-test "a guest who never reads is cut off" {
-  var hall = Hall {}, tx = Tx.for_test()
-  guest = hall.arrive()
-  for _ in 0..100 { hall.tell(edit tx, guest, "a".repeat(1023)) }
-
-  outbox = hall.take_outbox(guest)
-  expect outbox.is_last
-  expect outbox.text[max_outbox_size..] == "You have fallen too far behind. Goodbye.\n"
-}
-
 test "a message of any size wakes its guest" with Shared = new() {
   size = each(each(0..100), max_outbox_size, max_outbox_size + 1)
   guest = shared_state.change(Shared, (hall, _) => hall.arrive())

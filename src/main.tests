@@ -189,16 +189,3 @@ test "a player who quits can't get their seat back" with scenarios {
     expect send("Ann", "look\n").contains("dinner hasn't begun")
   })
 }
-
-test "a player who stops reading is cut off after a minute, and gives up their seat"
-    with scenarios {
-  with_server(() => {
-    _ = send("ann", "join ann\n")
-    for _ in 0..4 { _ = send("bob", "join bob\njoin bob elm\n".repeat(225)) }
-    wait(55s)
-    expect send("cy", "join cy\n").contains("Seated: Ann and Cy.")
-    wait(5s)
-    expect receive("cy").starts_with("Seated: Cy.")
-    expect write_bytes("ann", "", 1s).is_closed()
-  })
-}

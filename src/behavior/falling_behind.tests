@@ -1,11 +1,12 @@
-// A player who waits while a crowd comes and goes.
+// What happens to someone who reads more slowly than they're sent things, or stops reading.
 import random
 import shared_state { Tx }
-import server/scenarios { close, write_bytes }
-import ./hall { empty_hall }
-import ./helpers { receive, seated, send, with_server }
-import ./talk { say }
-import ./wording
+import server/scenarios { close, wait, write_bytes }
+import /src/hall { empty_hall }
+import /src/helpers { receive, seated, send, with_server }
+import /src/outbox { Outbox, max_outbox_size }
+import /src/talk { say }
+import /src/wording
 
 test "other people's coming and going doesn't cost a slow reader her seat" with scenarios {
   with_server(() => {
@@ -91,4 +92,64 @@ test "a player who is far behind gets her reply, and then her dinner" with scena
     for name in ["bob", "cy", "di", "ed"] { _ = send(name, "join {name}\n") }
     expect receive("ann").contains("{seated("Ann, Bob, Cy and Di", 1)}Dinner is served.\n")
   })
+}
+
+test "a player who stops reading is cut off after a minute, and gives up their seat"
+    with scenarios {
+  with_server(() => {
+    _ = send("ann", "join ann\n")
+    for _ in 0..4 { _ = send("bob", "join bob\njoin bob elm\n".repeat(225)) }
+    wait(55s)
+    expect send("cy", "join cy\n").contains("Seated: Ann and Cy.")
+    wait(5s)
+    expect receive("cy").starts_with("Seated: Cy.")
+    expect write_bytes("ann", "", 1s).is_closed()
+  })
+}
+
+test "a guest who never reads is cut off" {
+  var hall = empty_hall(), tx = Tx.for_test()
+  guest = hall.arrive()
+  for _ in 0..100 { hall.tell(edit tx, guest, "a".repeat(1023)) }
+
+  outbox = hall.take_outbox(guest)
+  expect outbox.is_last
+  expect outbox.text[max_outbox_size..] == "You have fallen too far behind. Goodbye.\n"
+}
+
+test "roll calls are only dropped for something that wouldn't fit" {
+  excess = each(0, 1)
+  filler = "a".repeat(max_outbox_size - "first\n\nsecond\nlast".size + excess)
+  var outbox = Outbox()
+  outbox.add_roll_call("first")
+  outbox.add(filler)
+  outbox.add_roll_call("second")
+
+  is_roll_call = each(false, true)
+  if is_roll_call { outbox.add_roll_call("last") } else { outbox.add("last") }
+  expect not outbox.is_last
+  expect outbox.text == match (excess, is_roll_call) {
+    (0, _) => "first\n{filler}\nsecond\nlast\n"
+    (_, false) => "{filler}\nsecond\nlast\n"
+    (_, true) => "{filler}\nlast\n"
+  }
+}
+
+test "the roll call that was kept can be dropped later, but not a line that looks like one" {
+  var outbox = Outbox()
+  outbox.add_roll_call("a".repeat(40_000))
+  outbox.add_roll_call("Seated: Seated.")
+  outbox.add("Seated takes a fork.")
+  outbox.add("b".repeat(40_000))
+  outbox.add_roll_call("c".repeat(40_000))
+  expect outbox.text == "Seated takes a fork.\n{"b".repeat(40_000)}\n{"c".repeat(40_000)}\n"
+  expect not outbox.is_last
+}
+
+test "nothing follows a goodbye" {
+  var outbox = Outbox()
+  outbox.add("a".repeat(max_outbox_size + 1))
+  outbox.add_roll_call("Seated: Ann.")
+  outbox.add("Dinner is served.")
+  expect outbox.is_last and outbox.text == "You have fallen too far behind. Goodbye.\n"
 }
