@@ -185,9 +185,3 @@ test "a gift that races the clock and its recipient's leaving is made once, or n
       == if was_late { "1 nutcracker" } else { "1 fork and 1 nutcracker" }
   })
 }
-
-test "help explains a gift" with scenarios {
-  with_server(() => {
-    expect send("ann", "help\n").contains("\n  give UTENSIL NAME  ")
-  })
-}

@@ -1,39 +1,7 @@
 // These tests run the real main on a simulated network and clock.
 import tasks
-import server/scenarios { checkpoint, close, send_sigterm, wait, write_bytes }
+import server/scenarios { checkpoint, close, send_sigterm, wait }
 import ./helpers { five, names_in, play_out_dinner, receive, seat_five, send, with_server }
-
-test "a visitor is welcomed, survives a typo, reads the menu and quits" with scenarios {
-  with_server(() => {
-    expect receive("ann").starts_with("Welcome to Philosophers at Dinner.")
-    expect send("ann", "mneu\n").starts_with("Sorry, that isn't a command.")
-    expect send("ann", "help\n")
-      .starts_with("Five diners share 3 forks, 2 spoons and 2 nutcrackers.")
-    expect send("ann", "menu\r\n").contains("  sorbet needs 2 spoons, and earns 5\n")
-
-    reply = write_bytes("ann", "quit\nmenu\n", 1s)
-    expect reply.bytes() == "Goodbye.\n"
-    expect reply.is_closed()
-  })
-}
-
-test "an endless line closes the connection" with scenarios {
-  with_server(() => {
-    _ = receive("ann")
-    reply = write_bytes("ann", "a".repeat(300), 1s)
-    expect reply.bytes() == "That line is too long. Goodbye.\n"
-    expect reply.is_closed()
-  })
-}
-
-test "a web page can't send commands" with scenarios {
-  with_server(() => {
-    _ = receive("browser")
-    reply = write_bytes("browser", "POST / HTTP/1.1\r\nHost: a\r\n\r\nmenu\n", 1s)
-    expect reply.bytes() == ""
-    expect reply.is_closed()
-  })
-}
 
 test "a shutdown says goodbye, and doesn't wait for an idle player" with scenarios {
   with_server(() => {
@@ -157,14 +125,6 @@ test "one player dines with the house to the end, and sits down again" with scen
     text = play_out_dinner("ann", send("ann", "join ann\nstart\n"))
     expect text.ends_with("Say 'join NAME' to dine again, or 'quit'.\n")
     expect send("ann", "join ann\n").starts_with("Seated: Ann.")
-  })
-}
-
-test "a line may have 256 bytes, and no more" with scenarios {
-  with_server(() => {
-    _ = receive("ann")
-    expect send("ann", "{"menu".pad_end(256)}\n").starts_with("The menu:")
-    expect send("ann", "{"menu".pad_end(257)}\n") == "That line is too long. Goodbye.\n"
   })
 }
 

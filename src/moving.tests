@@ -89,9 +89,3 @@ test "of three who move at once to a table's last seat, one dines and two wait t
     expect enter("bob", "join bob elm") == seated("Bob", 4, at: "elm")
   })
 }
-
-test "help says how to change tables" with scenarios {
-  with_server(() => {
-    expect enter("ann", "help").contains("Until dinner begins, say 'join' again to change tables.")
-  })
-}

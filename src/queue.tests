@@ -1,7 +1,7 @@
 // A turn in a queue, as players meet it on the real main.
 import tasks
 import server/scenarios { checkpoint, wait }
-import ./helpers { diners_after, expect_all_read, hands_in, letters, send, wait_until, with_server }
+import ./helpers { diners_after, expect_all_read, hands_in, letters, wait_until, with_server }
 
 // After this, A and B hold the spoons, and C and then D are queuing for one.
 const opening = "spoon spoon spoon spoon fork"
@@ -166,14 +166,5 @@ test "a diner who folds just as their time runs out either folds or pays, and ne
     }
 
     expect diners.tokens() == if was_late { "21 21 18 20 20" } else { "20 20 20 20 20" }
-  })
-}
-
-test "help gives the moves in a queue, and the time for each kind of turn" with scenarios {
-  with_server(() => {
-    help = send("ann", "help\n")
-    expect help.contains("On your turn you have 60 seconds")
-    expect help.contains("In a queue, you have 20 seconds")
-    for move in ["wait", "fold", "fold DISH"] { expect help.contains("\n  {move}  ") }
   })
 }

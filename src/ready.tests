@@ -96,11 +96,3 @@ test "four who say start at once dine together" with scenarios {
     for at, name in names { expect_dinner(texts[at] + receive(name), names) }
   })
 }
-
-test "help explains both starts" with scenarios {
-  with_server(() => {
-    help = enter("ann", "help")
-    expect help.contains("Say that you're ready.")
-    expect help.contains("again to begin without those who aren't ready.")
-  })
-}

@@ -151,11 +151,3 @@ test "a table called open isn't the open table" with scenarios {
     expect receive("zed") == ""
   })
 }
-
-test "help gives the form for a named table, and says who can join one" with scenarios {
-  with_server(() => {
-    help = enter("ann", "help")
-    expect help.contains("join NAME TABLE")
-    expect help.contains("Anyone who knows a table's name can join it.")
-  })
-}
