@@ -1,10 +1,10 @@
 // Plays whole games beside a slow, plain model of the spec. The model follows each physical
 // utensil, and finds a jam by trying every order of meals. It calls none of the game's rules.
 import random
-import ./game { Game, Move, View }
-import ./house
-import ./menu { Dish, Utensil }
-import ./seat { Seat, all_seats }
+import /src/game { Game, Move, View }
+import /src/house
+import /src/menu { Dish, Utensil }
+import /src/seat { Seat, all_seats }
 
 data Piece { kind: Utensil, holder: Seat? = none }
 

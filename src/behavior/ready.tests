@@ -1,7 +1,7 @@
-// Saying `start`, as players meet it on the real main.
+// Saying `start`, and who then dines.
 import tasks
 import server/scenarios
-import ./helpers {
+import /src/helpers {
   enter, expect_dinner, expect_served, receive, say_again, seated, send, with_server,
 }
 

@@ -3,10 +3,10 @@
 import random
 import shared_state { Tx }
 import tasks
-import ./dinner { GuestId, turn_time }
-import ./hall { Hall, dinner_id_of, dinner_of, empty_hall }
-import ./helpers { say_again, seated }
-import ./talk { say }
+import /src/dinner { GuestId, turn_time }
+import /src/hall { Hall, dinner_id_of, dinner_of, empty_hall }
+import /src/helpers { say_again, seated }
+import /src/talk { say }
 
 const table_names: List<Text> = ["oak", "open"]
 

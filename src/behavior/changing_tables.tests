@@ -1,7 +1,7 @@
-// Changing tables before dinner, as players meet it on the real main.
+// Changing tables, or names, before dinner.
 import tasks
 import server/scenarios
-import ./helpers {
+import /src/helpers {
   enter, expect_dinner, expect_served, receive, say_again, seated, send, with_server,
 }
 

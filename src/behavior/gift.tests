@@ -1,7 +1,7 @@
-// Giving a utensil, as players meet it on the real main.
+// Giving a utensil to another diner.
 import tasks
 import server/scenarios { checkpoint }
-import ./helpers {
+import /src/helpers {
   Diners, diners_after, expect_all_read, hands_in, letters, receive, rows, send, wait_until,
   with_server,
 }

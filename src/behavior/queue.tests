@@ -1,7 +1,7 @@
-// A turn in a queue, as players meet it on the real main.
+// A turn in a queue: waiting and folding.
 import tasks
 import server/scenarios { checkpoint, wait }
-import ./helpers { diners_after, expect_all_read, hands_in, letters, wait_until, with_server }
+import /src/helpers { diners_after, expect_all_read, hands_in, letters, wait_until, with_server }
 
 // After this, A and B hold the spoons, and C and then D are queuing for one.
 const opening = "spoon spoon spoon spoon fork"

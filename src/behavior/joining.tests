@@ -1,8 +1,47 @@
-// Named tables, as players meet them on the real main.
+// Taking a seat, at the open table or a named one, and taking one again after dinner.
 import tasks
 import server/scenarios { close }
-import ./helpers {
+import /src/helpers {
   enter, expect_dinner, play_out_dinner, receive, seated, send, sit_out_dinner, with_server,
+}
+
+test "a party gathers, and a name is free again once its owner leaves" with scenarios {
+  with_server(() => {
+    expect send("ann", "start\nlook\nfork\n").count("Sorry, you have no seat.") == 3
+    expect send("ann", "\njoin ann\n").starts_with("Seated: Ann. Wait for 4 more")
+    expect send("ann", "look\nfork\n").count("dinner hasn't begun") == 2
+    expect send("ann", "wait\nfold\nfold crab\n").count("dinner hasn't begun") == 3
+    expect send("bob", "join ANN\n").ends_with("Sorry, someone at this table has that name.\n")
+    _ = send("bob", "join bob\n")
+    expect receive("ann").starts_with("Seated: Ann and Bob.")
+
+    close("ann")
+    expect receive("bob").starts_with("Seated: Bob.")
+    expect send("other", "join ann\n").contains("Seated: Bob and Ann.")
+    expect receive("bob").starts_with("Seated: Bob and Ann.")
+    _ = send("other", "start\n")
+    expect receive("bob").ends_with("Ready: Ann.\n")
+    expect send("bob", "start\n").starts_with("Dinner is served.")
+    expect receive("other").count("Your card:") == 2
+    expect send("bob", "start\njoin bob\n").count("your dinner has already begun") == 2
+  })
+}
+
+test "of seven who join at once, five dine and two wait" with scenarios {
+  with_server(() => {
+    _ = simulate(only: [], () => tasks.map_index(7, i => send("p{i}", "join p{i}\n")))
+    looks = List.filled_by(7, i => send("p{i}", "look\n"))
+    expect looks.count(text => text.contains("Round 1 of 20")) == 5
+    expect looks.count(text => text.contains("dinner hasn't begun")) == 2
+  })
+}
+
+test "one player dines with the house to the end, and sits down again" with scenarios {
+  with_server(() => {
+    text = play_out_dinner("ann", send("ann", "join ann\nstart\n"))
+    expect text.ends_with("Say 'join NAME' to dine again, or 'quit'.\n")
+    expect send("ann", "join ann\n").starts_with("Seated: Ann.")
+  })
 }
 
 test "a stranger's start doesn't begin a named table's dinner" with scenarios {
@@ -83,17 +122,6 @@ test "a name is only taken in its own party, and a join at dinner moves nobody" 
     expect_dinner(send("first", "start\n"), ["Ann", "Bob"])
     expect send("first", "join amy elm\n").contains("Sorry, your dinner has already begun.\n")
     expect receive("second") == ""
-  })
-}
-
-test "a table's name is free once its last person leaves" with scenarios {
-  with_server(() => {
-    _ = enter("ann", "join ann oak")
-    _ = enter("bob", "join bob oak")
-    close("ann")
-    expect receive("bob") == seated("Bob", 4, at: "oak")
-    expect send("bob", "quit\n") == "Goodbye.\n"
-    expect enter("cy", "join cy oak") == seated("Cy", 4, at: "oak")
   })
 }
 

@@ -2,7 +2,7 @@
 // they read. Anything left untold, or told wrongly, would show in the next table that they see.
 import random
 import server/scenarios
-import ./helpers { receive, send, with_server }
+import /src/helpers { receive, send, with_server }
 
 const kinds: List<Str> = ["fork", "spoon", "nutcracker"]
 
