@@ -1,6 +1,6 @@
 // Sending lines: what counts as a command, how long a line may be, and the help.
 import server/scenarios { write_bytes }
-import /src/helpers { enter, five, receive, seated, send, with_server }
+import /src/helpers { enter, five, receive, say_again, seated, send, with_server }
 
 test "a visitor is welcomed, survives a typo, reads the menu and quits" with scenarios {
   with_server(() => {
@@ -49,6 +49,24 @@ test "help gives the rules and every command" with scenarios {
         quit             Leave. The house takes over your seat.
 
       """
+  })
+}
+
+test "a command may have spaces around it, but no extra word, and a blank line is ignored"
+    with scenarios {
+  with_server(() => {
+    for name in ["ann", "bob"] { _ = enter(name, "join {name}") }
+    _ = receive("ann")
+    for line in ["start now\n", "quit now\n", "wait 1\n", "fork fork\n"] {
+      expect send("ann", line) == "Sorry, that isn't a command. Try 'help'.\n"
+    }
+
+    for line in ["\n", "  \t \n"] { expect send("ann", line) == "" }
+    expect receive("bob") == ""
+
+    line = seated("Ann and Bob", 3, ready: "Ann")
+    expect send("ann", " START \r\n") == line + say_again
+    expect receive("bob") == line
   })
 }
 

@@ -2,8 +2,8 @@
 import tasks
 import server/scenarios { checkpoint }
 import /src/helpers {
-  Diners, diners_after, expect_all_read, hands_in, letters, receive, rows, send, wait_until,
-  with_server,
+  Diners, diners_after, enter, expect_all_read, hands_in, letters, names_in, receive, rows, seated,
+  send, wait_until, with_server,
 }
 
 // After this, A and D hold a fork each, B and E a spoon each, and C a nutcracker.
@@ -183,5 +183,27 @@ test "a gift that races the clock and its recipient's leaving is made once, or n
     expect diners.read("E").count(" gives ") == Int(not was_late)
     expect hands_in(diners.say("E", "look"))[2]
       == if was_late { "1 nutcracker" } else { "1 fork and 1 nutcracker" }
+  })
+}
+
+test "a gift goes by the name that a diner last joined under, even a utensil's" with scenarios {
+  with_server(() => {
+    _ = enter("Fork", "join ann\njoin fork")
+    _ = enter("7", "join bob")
+    expect send("7", "join 7\n") == seated("Fork and 7", 3)
+    for name in ["Cy", "Di", "Ed"] { _ = enter(name, "join {name}") }
+
+    order = names_in(receive("Fork"))
+    giver = order.filter(name => name != "Fork")[0]
+    var others_take: List<Str> = ["spoon\n", "spoon\n", "nutcracker\n", "nutcracker\n"]
+    for name in order {
+      _ = send(name, if name == giver { "fork\n" } else { others_take.remove(0) })
+    }
+
+    if order[0] == "Fork" { _ = send("Fork", "fork\n") }
+
+    _ = receive(giver)
+    expect send(giver, "give fork ann\n") == "Sorry, nobody else at your dinner has that name.\n"
+    expect send(giver, "give fork fork\n").starts_with("{giver} gives a fork to Fork.\n")
   })
 }

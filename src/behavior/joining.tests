@@ -2,7 +2,8 @@
 import tasks
 import server/scenarios { close }
 import /src/helpers {
-  enter, expect_dinner, play_out_dinner, receive, seated, send, sit_out_dinner, with_server,
+  enter, expect_dinner, names_in, play_out_dinner, receive, seated, send, sit_out_dinner,
+  with_server,
 }
 
 test "a party gathers, and a name is free again once its owner leaves" with scenarios {
@@ -177,5 +178,18 @@ test "a table called open isn't the open table" with scenarios {
     _ = enter("zed", "join zed")
     expect enter("ann", "join ann open") == seated("Ann", 4, at: "open")
     expect receive("zed") == ""
+  })
+}
+
+test "the house's philosophers fill in, in order, but never under a player's name" with scenarios {
+  with_server(() => {
+    (people, diners) = each(
+      ("Ann", "Ann Hypatia Kant Laozi Plato"),
+      ("Kant Plato", "Arendt Hypatia Kant Laozi Plato"),
+      ("Ann Bob Cy Hypatia", "Ann Bob Cy Hypatia Plato"),
+    )
+    for name in people.words() { _ = enter(name, "join {name}") }
+    told = people.words().map(name => send(name, "start\n")).join("")
+    expect names_in(told).sorted().join(" ") == diners
   })
 }

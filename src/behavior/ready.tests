@@ -2,7 +2,8 @@
 import tasks
 import server/scenarios
 import /src/helpers {
-  enter, expect_dinner, expect_served, receive, say_again, seated, send, with_server,
+  enter, expect_dinner, expect_served, five, play_out_dinner, receive, say_again, seated, send,
+  with_server,
 }
 
 test "a stranger who joins, starts and quits leaves a player waiting" with scenarios {
@@ -94,5 +95,18 @@ test "four who say start at once dine together" with scenarios {
     texts = simulate(only: [], () => tasks.map(names, name => send(name, "start\n")))
     expect texts.count(text => text.contains(say_again)) == 3
     for at, name in names { expect_dinner(texts[at] + receive(name), names) }
+  })
+}
+
+test "being ready doesn't carry over to the next dinner" with scenarios {
+  with_server(() => {
+    for name in five[..2] { _ = enter(name, "join {name} oak") }
+    _ = send("Ann", "start\n")
+    for name in five[2..] { _ = send(name, "join {name} oak\n") }
+    _ = tasks.map(five, name => play_out_dinner(name, send(name, "look\n")))
+
+    _ = send("Bob", "join bob oak\n")
+    expect send("Ann", "join ann oak\n") == seated("Bob and Ann", 3, at: "oak")
+    expect send("Ann", "start\n") == seated("Bob and Ann", 3, at: "oak", ready: "Ann") + say_again
   })
 }
