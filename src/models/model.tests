@@ -152,7 +152,8 @@ fn expect_same_gifts(view: View, gifts: [Move]) {
   }
 }
 
-// Plays a game at random in both, and returns how many jams it had.
+// Plays a game at random in both, and returns how many jams it had. There are so many possible
+// gifts that they crowd out the other moves, so games without them have over three times the jams.
 fn compare_game(seed: Int, has_gifts: Bool = false) -> Int {
   var rng = random.new(seed), model = Model(), jams = 0
   var game = Game.new(edit rng)

@@ -177,6 +177,7 @@ fn follow_dinner(names: [Text], seed: Int, has_gifts: Bool) -> Text {
 test "what players are told adds up to the tables and the winners that they're shown"
     with scenarios {
   with_server(() => {
+    // Gifts crowd out the other moves, so it's the dinners without them that test jams well.
     has_gifts = each(false, true)
     var transcript = ""
     for seed, size in [5, 5, 4, 3, 2, 1] {
