@@ -89,7 +89,7 @@ pub fn Board.new() -> Board {
 }
 
 pub fn Board.request(edit self, seat: Seat, utensil: Utensil) -> Outcome {
-  proved require not @cutlery.is_waiting(seat)
+  proved require not @cutlery.is_queuing(seat)
 
   claim answers(result, utensil, jam_after(old @cutlery, seat, utensil))
   claim describes(result, old @cutlery, @cutlery, seat)
@@ -137,7 +137,7 @@ pub fn Board.request(edit self, seat: Seat, utensil: Utensil) -> Outcome {
 
 // Who would be stuck if the diner made this request.
 pub fn jam_after(take cutlery: Cutlery, seat: Seat, utensil: Utensil) -> Group {
-  proved require not cutlery.is_waiting(seat)
+  proved require not cutlery.is_queuing(seat)
 
   cutlery.request(seat, utensil)
   jam.find(cutlery)
@@ -193,7 +193,7 @@ fn Board.give_up_all(edit self, seat: Seat) -> List<Handover> {
 }
 
 pub fn Board.wait(edit self, seat: Seat) -> Outcome {
-  proved require @cutlery.is_waiting(seat)
+  proved require @cutlery.is_queuing(seat)
 
   claim describes(result, old @cutlery, @cutlery, seat)
   claim every other in 0..seat_count {

@@ -31,5 +31,5 @@ test "the diner who completes a jam is fined and gives up everything" {
   expect stuck == [true, true, false, true, false]
   expect handovers.map(handover => handover.to) == [3, 0]
   expect board.tokens == [20, 15, 20, 20, 20]
-  expect not board.cutlery.is_waiting(1)
+  expect not board.cutlery.is_queuing(1)
 }

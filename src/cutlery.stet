@@ -45,7 +45,7 @@ pub fn Cutlery.awaited(self, seat: Seat) -> Utensil? {
   Utensil.all.first_where(utensil => @supply(utensil).queue.has(seat))
 }
 
-pub fn Cutlery.is_waiting(self, seat: Seat) -> Bool { @awaited(seat) is not none }
+pub fn Cutlery.is_queuing(self, seat: Seat) -> Bool { @awaited(seat) is not none }
 
 // How many more of this utensil the diner needs to eat the dish.
 pub fn Cutlery.missing(self, seat: Seat, dish: Dish, utensil: Utensil) -> Size {
@@ -59,7 +59,7 @@ pub fn Cutlery.is_equipped(self, seat: Seat, dish: Dish) -> Bool {
 }
 
 pub fn Cutlery.request(edit self, seat: Seat, utensil: Utensil) {
-  proved require not @is_waiting(seat)
+  proved require not @is_queuing(seat)
 
   claim only_adds_to(old self, self, seat)
   claim is_requested(old self, self, seat, utensil)
@@ -85,7 +85,7 @@ pub fn Cutlery.give(edit self, seat: Seat, utensil: Utensil, to: Seat) {
 
 // The diner leaves any queue that they're in, and puts down everything that they hold.
 pub fn Cutlery.give_up_all(edit self, seat: Seat) -> List<Handover> {
-  claim not @is_waiting(seat)
+  claim not @is_queuing(seat)
   claim every utensil: Utensil {
     is_given_up((old self).supply(utensil), @supply(utensil), seat)
   }

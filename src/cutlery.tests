@@ -3,7 +3,7 @@ test "a request takes a spare copy, or else joins the queue" {
   for seat in [3, 3, 1] { cutlery.request(seat, :nutcracker) }
   expect cutlery.supply(:nutcracker).held == [0, 0, 0, 2, 0]
   expect cutlery.awaited(1) == :nutcracker
-  expect not cutlery.is_waiting(3)
+  expect not cutlery.is_queuing(3)
   expect cutlery.supply(:fork).spare == 3
 }
 

@@ -55,7 +55,7 @@ pub proof fn request_is_withdrawn(
   seat: Seat,
   requested: Utensil,
 ) {
-  require not before.is_waiting(seat) and before.supply(requested).spare == 0
+  require not before.is_queuing(seat) and before.supply(requested).spare == 0
   require is_requested(before, queued, seat, requested)
   require every utensil: Utensil {
     is_given_up(queued.supply(utensil), after.supply(utensil), seat)

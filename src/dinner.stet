@@ -180,7 +180,7 @@ fn Dinner.start_clock(edit self, now: MonotonicTime) { @deadline = now + @time_f
 fn Dinner.time_for_turn(self) -> Duration {
   seat = @game.to_move() else return house_pause
   if @diners[seat].guest is none { return house_pause }
-  if @game.board.cutlery.is_waiting(seat) { queue_turn_time } else { turn_time }
+  if @game.board.cutlery.is_queuing(seat) { queue_turn_time } else { turn_time }
 }
 
 fn Dinner.tell_each(self, text_for: fn(Seat) -> Text) -> List<Message> {

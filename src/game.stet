@@ -82,7 +82,7 @@ pub proof fn cards_are_secret(one: Game, other: Game, seat: Seat) {
 
 pub fn View.refusal(self, move: Move) -> Refusal? {
   if @to_move != @seat { return :not_your_turn }
-  is_queuing = @board.cutlery.is_waiting(@seat)
+  is_queuing = @board.cutlery.is_queuing(@seat)
   match move {
     :request(_) | :eat(_) | :give(_, _) if is_queuing => :in_a_queue
     :wait | :fold(_) if not is_queuing => :not_in_a_queue
@@ -105,7 +105,7 @@ pub fn View.refusal(self, move: Move) -> Refusal? {
 
 pub fn Game.play(edit self, seat: Seat, move: Move) -> Report fails Refusal {
   // A move is accepted exactly when it's the diner's turn, and they have what it takes.
-  spec was_queuing = (old @board).cutlery.is_waiting(seat)
+  spec was_queuing = (old @board).cutlery.is_queuing(seat)
   claim succeeds
     == ((old self).to_move() == seat and match move {
       :request(utensil) =>
@@ -199,7 +199,7 @@ pub fn Game.play(edit self, seat: Seat, move: Move) -> Report fails Refusal {
 
 spec fn is_outcome_of(move: Move, outcome: Outcome, before: Board, seat: Seat) -> Bool {
   match move {
-    :request(utensil) => not before.cutlery.is_waiting(seat)
+    :request(utensil) => not before.cutlery.is_queuing(seat)
       and answers(outcome, utensil, jam_after(before.cutlery, seat, utensil))
     :eat(dish) => outcome is :ate(eaten, _) and eaten == dish
     :give(utensil, to) =>

@@ -1,5 +1,5 @@
 // The state that all connections share: the guests, the gathering parties, and the dinners.
-part separation, waiting
+part separation, gathering
 
 import random
 import shared_state { SharedState, Table, Tx, Visitor }
@@ -24,24 +24,24 @@ data Guest {
   place: Place = :foyer,
   venue: Venue = :open,    // where they last sat down
   is_ready: Bool = false,  // whether they've said `start` since then
-  moved_at: MonotonicTime,
+  placed_at: MonotonicTime,
   outbox: Outbox = Outbox(),
 }
 
-fn Guest.move_to(edit self, place: Place) {
+fn Guest.set_place(edit self, place: Place) {
   @place = place
-  @moved_at = Clock.monotonic()
+  @placed_at = Clock.monotonic()
 }
 
 type Guests = Table<GuestId, Guest>
 
-fn move_all(edit guests: Guests, movers: [GuestId], place: Place) {
-  claim have_moved(movers, place, old guests, guests)
+fn place_all(edit guests: Guests, newcomers: [GuestId], place: Place) {
+  claim only_places(newcomers, place, old guests, guests)
 
-  for at, guest in movers {
-    invariant have_moved(movers[..at], place, old guests, guests)
+  for at, guest in newcomers {
+    invariant only_places(newcomers[..at], place, old guests, guests)
 
-    guests.at_to_edit(guest).move_to(place)
+    guests.at_to_edit(guest).set_place(place)
   }
 }
 
@@ -70,7 +70,7 @@ fn add_to_party(edit parties: Parties, diner: Diner, venue: Venue) {
 pub type Hall {
   guests: Guests = Table(),
   dinners: Table<DinnerId, Dinner> = Table(),
-  parties: Parties = Table(),  // who is waiting for dinner at each table
+  parties: Parties = Table(),  // who is gathering at each table
   last_id: Int = 0,
 }
   claim parties_are_apart(@parties, @guests)
@@ -93,7 +93,7 @@ pub fn new() -> SharedState<Hall> { shared_state.new(Hall {}, Hall.visit_tables)
 
 pub fn Hall.arrive(edit self) -> GuestId {
   @last_id += 1
-  @guests.put(GuestId(@last_id), Guest { moved_at: Clock.monotonic() })
+  @guests.put(GuestId(@last_id), Guest { placed_at: Clock.monotonic() })
   GuestId(@last_id)
 }
 
@@ -131,7 +131,7 @@ pub fn Hall.show_out(edit self, edit tx: Tx, guest: GuestId) {
 pub fn Hall.is_seated(self, guest: GuestId) -> Bool { @guests.at(guest).place is not :foyer }
 
 // When the guest came to where they are now: the foyer, a party or a dinner.
-pub fn Hall.moved_at(self, guest: GuestId) -> MonotonicTime { @guests.at(guest).moved_at }
+pub fn Hall.placed_at(self, guest: GuestId) -> MonotonicTime { @guests.at(guest).placed_at }
 
 pub fn Hall.join(edit self, edit tx: Tx, guest: GuestId, name: Str, venue: Venue) {
   claim stays_in_parties(guest, venue, old self, self)
@@ -173,14 +173,14 @@ fn Hall.sit_down(edit self, guest: GuestId, name: Str, venue: Venue) {
   // The guest is now in no party, and everyone else is where they were.
   prove every other: Venue {
     every diner in party_at(@parties, other) {
-      diner.guest is some(stayer) and stayer != guest and waits_at(old @guests, stayer, other)
+      diner.guest is some(stayer) and stayer != guest and is_in_party(old @guests, stayer, other)
     }
   }
 
-  row.move_to(:gathering)
+  row.set_place(:gathering)
   row.venue = venue
   row.is_ready = false
-  prove waits_at(@guests, guest, venue)
+  prove is_in_party(@guests, guest, venue)
   prove parties_are_apart(@parties, @guests)
   add_to_party(edit @parties, Diner { name, guest }, venue)
 }
@@ -219,7 +219,7 @@ fn Hall.serve(edit self, edit tx: Tx, venue: Venue) {
   if others.is_empty() { @parties.remove(venue) } else { @parties.put(venue, others) }
   @last_id += 1
   id = DinnerId(@last_id)
-  move_all(edit @guests, dinner.guests(), :dining(id))
+  place_all(edit @guests, dinner.guests(), :dining(id))
   @deliver(edit tx, dinner.opening())
   @dinners.put(id, dinner)
   @announce_party(edit tx, venue)
@@ -296,7 +296,7 @@ fn Hall.clear_away(edit self, edit tx: Tx, id: DinnerId, guests: [GuestId]) {
   claim only_sends_to_foyer(old @guests, @guests)
 
   @dinners.remove(id)
-  move_all(edit @guests, guests, :foyer)
+  place_all(edit @guests, guests, :foyer)
   for guest in guests {
     @tell(edit tx, guest, wording.invitation(@guests.at(guest).venue))
   }
@@ -308,9 +308,9 @@ fn Hall.announce_party(edit self, edit tx: Tx, venue: Venue) {
 
   party = @parties.get(venue) else return
   ready = party.filter(diner => is_ready(@guests, diner))
-  text = wording.party(venue, party.map(diner => diner.name), ready.map(diner => diner.name))
+  text = wording.seated_line(venue, party.map(diner => diner.name), ready.map(diner => diner.name))
   for guest in party.filter_map(diner => diner.guest) {
-    @guests.at_to_edit(guest).outbox.add_roll_call(text)
+    @guests.at_to_edit(guest).outbox.add_seated_line(text)
     tx.wake_all(output_for(guest))
   }
 }

@@ -104,7 +104,7 @@ pub proof fn diner_gives(
     now.queue.has(other) == (was.queue.has(other) and other != to)
   }
 
-  prove was.queue.is_empty() or (was.queue.has(to) and not after.is_waiting(to))
+  prove was.queue.is_empty() or (was.queue.has(to) and not after.is_queuing(to))
 }
 
 // Giving up utensils gets no group stuck, and frees none that the diner isn't in.

@@ -3,7 +3,7 @@ import ./seat { all_seats }
 fn after(requests: [(Seat, Utensil)]) -> Cutlery {
   var cutlery = Cutlery()
   for (seat, utensil) in requests {
-    if cutlery.is_waiting(seat) { panic("a diner in a queue can't make a request") }
+    if cutlery.is_queuing(seat) { panic("a diner in a queue can't make a request") }
     cutlery.request(seat, utensil)
   }
 

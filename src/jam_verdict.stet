@@ -21,7 +21,7 @@ pub fn named_diner_is_never_freed(
   for (seat, action) in future {
     invariant is_stuck(cutlery, named)
 
-    if cutlery.is_waiting(seat) { continue }
+    if cutlery.is_queuing(seat) { continue }
     spec before = cutlery
     match action {
       :request(utensil) => {
@@ -42,7 +42,7 @@ pub fn named_diner_is_never_freed(
     }
   }
 
-  cutlery.is_waiting(diner)
+  cutlery.is_queuing(diner)
 }
 
 // If the diners outside the queues keep finishing their meals, anyone who isn't named is served.
@@ -73,14 +73,14 @@ pub fn unnamed_diner_can_be_freed(take cutlery: Cutlery, diner: Seat) -> Bool {
 
   // Every holder is now in a queue, so all who still wait are stuck.
   spec waiting: Group = [
-    cutlery.is_waiting(0),
-    cutlery.is_waiting(1),
-    cutlery.is_waiting(2),
-    cutlery.is_waiting(3),
-    cutlery.is_waiting(4),
+    cutlery.is_queuing(0),
+    cutlery.is_queuing(1),
+    cutlery.is_queuing(2),
+    cutlery.is_queuing(3),
+    cutlery.is_queuing(4),
   ]
   prove is_stuck(cutlery, waiting)
-  not cutlery.is_waiting(diner)
+  not cutlery.is_queuing(diner)
 }
 
 // The copies that are held or asked for.
@@ -92,7 +92,7 @@ spec fn outstanding(cutlery: Cutlery, utensil: Utensil) -> Int {
 fn free_holder(cutlery: Cutlery) -> Seat? {
   for seat in 0..seat_count {
     is_holder = Utensil.all.any(utensil => cutlery.supply(utensil).held[seat] > 0)
-    if is_holder and not cutlery.is_waiting(seat) { return seat }
+    if is_holder and not cutlery.is_queuing(seat) { return seat }
   }
 
   none

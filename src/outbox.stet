@@ -5,20 +5,21 @@ pub const max_outbox_size = 64 << 10
 pub type Outbox {
   pub readonly text: Text = "",
   pub readonly is_last: Bool = false,  // If so, the guest's connection ends after this text.
-  roll_calls: List<Span> = [],         // where the "Seated" lines are in the text, in order
+  seated_lines: List<Span> = [],       // where the "Seated" lines are in the text, in order
 }
 
 type Span { start: Int, size: Size }
 
 pub fn Outbox.new() -> Outbox { Outbox {} }
 
-// The guest is disconnected if this doesn't fit, even without the roll calls that are out of date.
+// The guest is disconnected if this doesn't fit, even without the Seated lines that are out of
+// date.
 pub fn Outbox.add(edit self, text: Str) {
   if @is_last { return }
-  if not @has_room_for(text) and @roll_calls.pop() is some(latest) {
-    start = latest.start - @roll_calls.sum(span => span.size)
-    @drop_roll_calls()
-    @roll_calls.push(Span { ..latest, start })
+  if not @has_room_for(text) and @seated_lines.pop() is some(latest) {
+    start = latest.start - @seated_lines.sum(span => span.size)
+    @drop_seated_lines()
+    @seated_lines.push(Span { ..latest, start })
   }
 
   @is_last = not @has_room_for(text)
@@ -26,12 +27,12 @@ pub fn Outbox.add(edit self, text: Str) {
 }
 
 // Other people can cause any number of these, so one never disconnects the guest.
-pub fn Outbox.add_roll_call(edit self, line: Str) {
+pub fn Outbox.add_seated_line(edit self, line: Str) {
   claim @is_last == old @is_last
 
   if @is_last { return }
-  if not @has_room_for(line) { @drop_roll_calls() }
-  @roll_calls.push(Span { start: @text.size, size: line.size + 1 })
+  if not @has_room_for(line) { @drop_seated_lines() }
+  @seated_lines.push(Span { start: @text.size, size: line.size + 1 })
   @add_line(line)
 }
 
@@ -44,13 +45,13 @@ fn Outbox.add_line(edit self, text: Str) {
   @text.push('\n')
 }
 
-fn Outbox.drop_roll_calls(edit self) {
+fn Outbox.drop_seated_lines(edit self) {
   var kept = "", from = 0
-  for span in @roll_calls {
+  for span in @seated_lines {
     kept.add(@text[from..span.start])
     from = span.start + span.size
   }
 
   @text = kept + @text[from..]
-  @roll_calls.clear()
+  @seated_lines.clear()
 }

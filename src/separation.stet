@@ -1,12 +1,12 @@
 // The terms of the hall's claims, which say that tables are kept apart.
 part of hall
 
-// A party only has people who asked for its table, and are still waiting there.
+// A party only has people who asked for its table, and are still gathering there.
 spec fn parties_are_apart(parties: Parties, guests: Guests) -> Bool {
   every venue: Venue {
     if parties.get(venue) is some(party) {
       every diner in party {
-        diner.guest is some(guest) and waits_at(guests, guest, venue)
+        diner.guest is some(guest) and is_in_party(guests, guest, venue)
       }
     }
   }
@@ -67,7 +67,7 @@ pub spec fn may_join(guest: GuestId, name: Str, venue: Venue, hall: Hall) -> Boo
   every diner in party_at(hall.parties, venue) { diner.guest == guest or diner.name != name }
 }
 
-spec fn waits_at(guests: Guests, guest: GuestId, venue: Venue) -> Bool {
+spec fn is_in_party(guests: Guests, guest: GuestId, venue: Venue) -> Bool {
   guests.get(guest) is some(row) and row.place is :gathering and row.venue == venue
 }
 
@@ -89,18 +89,20 @@ pub spec fn is_undisturbed(guest: GuestId, before: Hall, after: Hall) -> Bool {
 // Nobody is disturbed but the guest who acted, and the party that's gathering at this table.
 pub spec fn stays_in_party(actor: GuestId, venue: Venue, before: Hall, after: Hall) -> Bool {
   nobody_changes_table(before.guests, after.guests) and every guest: GuestId {
-    guest == actor or waits_at(before.guests, guest, venue) or is_undisturbed(guest, before, after)
+    guest == actor
+      or is_in_party(before.guests, guest, venue)
+      or is_undisturbed(guest, before, after)
   }
 }
 
-// Nobody is disturbed but the guest who moved, the party that they left and the one at this table.
-pub spec fn stays_in_parties(mover: GuestId, venue: Venue, before: Hall, after: Hall) -> Bool {
-  row = before.guests.get(mover) else return false
+// Nobody is disturbed but the guest who joined, the party that they left and the one at this table.
+pub spec fn stays_in_parties(joiner: GuestId, venue: Venue, before: Hall, after: Hall) -> Bool {
+  row = before.guests.get(joiner) else return false
   every guest: GuestId {
-    if guest != mover {
+    if guest != joiner {
       keeps_table(guest, before.guests, after.guests)
-        and ((row.place is :gathering and waits_at(before.guests, guest, row.venue))
-          or waits_at(before.guests, guest, venue)
+        and ((row.place is :gathering and is_in_party(before.guests, guest, row.venue))
+          or is_in_party(before.guests, guest, venue)
           or is_undisturbed(guest, before, after))
     }
   }
@@ -123,10 +125,10 @@ pub spec fn stays_in_company(actor: GuestId, before: Hall, after: Hall) -> Bool 
   }
 }
 
-// The guest is now waiting at this table, and isn't ready. Nobody else has changed, and nor has any
+// The guest is now in this table's party, and isn't ready. Nobody else has changed, and nor has any
 // party but this one and the one that the guest left.
 spec fn has_sat_down(guest: GuestId, venue: Venue, before: Hall, after: Hall) -> Bool {
-  waits_at(after.guests, guest, venue)
+  is_in_party(after.guests, guest, venue)
     and after.guests.get(guest)?.is_ready == false
     and identical(after.dinners, before.dinners)
     and every other: GuestId {
@@ -134,7 +136,7 @@ spec fn has_sat_down(guest: GuestId, venue: Venue, before: Hall, after: Hall) ->
     }
     and every other: Venue {
       other == venue
-        or waits_at(before.guests, guest, other)
+        or is_in_party(before.guests, guest, other)
         or identical(after.parties.get(other), before.parties.get(other))
     }
 }
@@ -142,7 +144,7 @@ spec fn has_sat_down(guest: GuestId, venue: Venue, before: Hall, after: Hall) ->
 // Nobody is disturbed but the party at this table.
 spec fn only_serves(venue: Venue, before: Hall, after: Hall) -> Bool {
   nobody_changes_table(before.guests, after.guests) and every guest: GuestId {
-    waits_at(before.guests, guest, venue) or is_undisturbed(guest, before, after)
+    is_in_party(before.guests, guest, venue) or is_undisturbed(guest, before, after)
   }
 }
 
@@ -163,10 +165,10 @@ pub spec fn only_tells(audience: [GuestId], before: Hall, after: Hall) -> Bool {
     }
 }
 
-// The movers are now in that place, still at their own table, and nobody else has changed.
-spec fn have_moved(movers: [GuestId], place: Place, before: Guests, after: Guests) -> Bool {
+// The newcomers are now in that place, still at their own table, and nobody else has changed.
+spec fn only_places(newcomers: [GuestId], place: Place, before: Guests, after: Guests) -> Bool {
   every guest: GuestId {
-    if movers.has(guest) {
+    if newcomers.has(guest) {
       before.get(guest) is some(was)
         and after.get(guest) is some(now)
         and now.place == place

@@ -53,16 +53,16 @@ fn next_line(
   guest: GuestId,
   edit heard_at: MonotonicTime,
 ) -> List<u8>? {
-  (is_seated, moved_at) =
-    shared_state.read(Shared, hall => (hall.is_seated(guest), hall.moved_at(guest)))
+  (is_seated, placed_at) =
+    shared_state.read(Shared, hall => (hall.is_seated(guest), hall.placed_at(guest)))
   allowed = if is_seated { seated_idle_timeout } else { options.idle_timeout }
   connection.mark_idle()
 
   // The listener counts from the last byte that it read. But a guest may have had nothing to say
-  // where they were before, so until they're heard from again, their time counts from their move.
-  if moved_at > heard_at {
+  // in their last place, so until they're heard from again, their time counts from leaving it.
+  if placed_at > heard_at {
     connection.idle_timeout = forever
-    time_left = moved_at + allowed - Clock.monotonic()
+    time_left = placed_at + allowed - Clock.monotonic()
     match connection.wait_for_more_input_or(output_for(guest), time_left, () => has_output(guest)) {
       :input => heard_at = Clock.monotonic()
       :condition_met => return none

@@ -45,7 +45,7 @@ pub fn help(turn_time: Duration, queue_turn_time: Duration) -> Text {
     """
 }
 
-pub fn party(venue: Venue, names: [Text], ready: [Text]) -> Text {
+pub fn seated_line(venue: Venue, names: [Text], ready: [Text]) -> Text {
   heading: Text = match venue {
     :open => "Seated"
     :named(table_name) => "Seated at table {table_name}"

@@ -14,7 +14,7 @@ test "a player who mistypes a table's name can still reach her friends" with sce
   })
 }
 
-test "a player who moves is no longer ready, and the party that she leaves isn't told where to"
+test "a player who changes tables is no longer ready, and her old party isn't told where she went"
     with scenarios {
   with_server(() => {
     _ = enter("bob", "join bob oak")
@@ -29,7 +29,7 @@ test "a player who moves is no longer ready, and the party that she leaves isn't
   })
 }
 
-test "a move that fills a table begins its dinner" with scenarios {
+test "a player who fills a table by changing to it begins its dinner" with scenarios {
   with_server(() => {
     diners: List<Text> = ["Ann", "Bob", "Di", "Ed", "Flo"]
     for name in diners[1..] { _ = enter(name, "join {name} oak") }
@@ -67,7 +67,7 @@ test "a join that's refused changes nothing, and one for the same table goes to 
   })
 }
 
-test "a player can move to the open table, and leaves nothing behind" with scenarios {
+test "a player can change to the open table, and leaves nothing behind" with scenarios {
   with_server(() => {
     _ = enter("mary", "join mary ann")
     expect send("mary", "join maryann\n") == seated("Maryann", 4)
@@ -76,7 +76,7 @@ test "a player can move to the open table, and leaves nothing behind" with scena
   })
 }
 
-test "of three who move at once to a table's last seat, one dines and two wait there"
+test "of three who change at once to a table's last seat, one dines and two wait there"
     with scenarios {
   with_server(() => {
     for at in 0..7 {

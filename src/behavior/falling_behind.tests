@@ -21,7 +21,7 @@ test "other people's coming and going doesn't cost a slow reader her seat" with 
   })
 }
 
-fn is_roll_call(line: Str) -> Bool { line.contains("to let the house fill in.") }
+fn is_seated_line(line: Str) -> Bool { line.contains("to let the house fill in.") }
 
 // Compares what a slow reader was sent with all that she would have read had she kept up.
 fn expect_caught_up(sent: Str, whole: Str) {
@@ -35,10 +35,10 @@ fn expect_caught_up(sent: Str, whole: Str) {
     if unmatched.last() == line {
       _ = unmatched.pop()
     } else {
-      expect is_outdated and is_roll_call(line)
+      expect is_outdated and is_seated_line(line)
     }
 
-    if is_roll_call(line) { is_outdated = true }
+    if is_seated_line(line) { is_outdated = true }
   }
 
   expect unmatched.is_empty()
@@ -117,31 +117,31 @@ test "a guest who never reads is cut off" {
   expect outbox.text[max_outbox_size..] == "You have fallen too far behind. Goodbye.\n"
 }
 
-test "roll calls are only dropped for something that wouldn't fit" {
+test "Seated lines are only dropped for something that wouldn't fit" {
   excess = each(0, 1)
   filler = "a".repeat(max_outbox_size - "first\n\nsecond\nlast".size + excess)
   var outbox = Outbox()
-  outbox.add_roll_call("first")
+  outbox.add_seated_line("first")
   outbox.add(filler)
-  outbox.add_roll_call("second")
+  outbox.add_seated_line("second")
 
-  is_roll_call = each(false, true)
-  if is_roll_call { outbox.add_roll_call("last") } else { outbox.add("last") }
+  is_seated_line = each(false, true)
+  if is_seated_line { outbox.add_seated_line("last") } else { outbox.add("last") }
   expect not outbox.is_last
-  expect outbox.text == match (excess, is_roll_call) {
+  expect outbox.text == match (excess, is_seated_line) {
     (0, _) => "first\n{filler}\nsecond\nlast\n"
     (_, false) => "{filler}\nsecond\nlast\n"
     (_, true) => "{filler}\nlast\n"
   }
 }
 
-test "the roll call that was kept can be dropped later, but not a line that looks like one" {
+test "the Seated line that was kept can be dropped later, but not a line that looks like one" {
   var outbox = Outbox()
-  outbox.add_roll_call("a".repeat(40_000))
-  outbox.add_roll_call("Seated: Seated.")
+  outbox.add_seated_line("a".repeat(40_000))
+  outbox.add_seated_line("Seated: Seated.")
   outbox.add("Seated takes a fork.")
   outbox.add("b".repeat(40_000))
-  outbox.add_roll_call("c".repeat(40_000))
+  outbox.add_seated_line("c".repeat(40_000))
   expect outbox.text == "Seated takes a fork.\n{"b".repeat(40_000)}\n{"c".repeat(40_000)}\n"
   expect not outbox.is_last
 }
@@ -149,7 +149,7 @@ test "the roll call that was kept can be dropped later, but not a line that look
 test "nothing follows a goodbye" {
   var outbox = Outbox()
   outbox.add("a".repeat(max_outbox_size + 1))
-  outbox.add_roll_call("Seated: Ann.")
+  outbox.add_seated_line("Seated: Ann.")
   outbox.add("Dinner is served.")
   expect outbox.is_last and outbox.text == "You have fallen too far behind. Goodbye.\n"
 }

@@ -13,7 +13,7 @@ const table_names: List<Text> = ["oak", "open"]
 data Person {
   guest: GuestId,
   name: Text = "",
-  waits_at: Text? = none,        // The open table is "".
+  gathers_at: Text? = none,      // The open table is "".
   has_said_start: Bool = false,  // since they last sat down
   dinner: Int? = none,
   names_given: List<Text> = [],
@@ -31,7 +31,7 @@ fn Model.company(self, who: Int) -> List<Int> {
   me = @people[who]
   List.filled_by(@people.size, at => Int(at)).filter(at => {
     at == who
-      or (me.waits_at is not none and @people[at].waits_at == me.waits_at)
+      or (me.gathers_at is not none and @people[at].gathers_at == me.gathers_at)
       or (me.dinner is not none and @people[at].dinner == me.dinner)
   })
 }
@@ -39,7 +39,7 @@ fn Model.company(self, who: Int) -> List<Int> {
 fn Model.serve(edit self, diners: [Int]) {
   @dinner_count += 1
   for at in diners {
-    @people[at].waits_at = none
+    @people[at].gathers_at = none
     @people[at].dinner = @dinner_count
   }
 }
@@ -49,14 +49,14 @@ fn Model.join(edit self, who: Int, name: Text, table_name: Text) -> List<Int> {
   say(edit @hall, @people[who].guest, "join {name} {table_name}")
   @people[who].names_given.push(table_name)
   if @people[who].dinner is not none { return [who] }
-  namesake = @people.find_where(other => other.waits_at == table_name and other.name == name)
+  namesake = @people.find_where(other => other.gathers_at == table_name and other.name == name)
   if namesake is some(other) and other != who { return [who] }
 
   left = @company(who)
   @sitting_order.retain(at => at != who)
   @sitting_order.push(who)
   @people[who].name = name
-  @people[who].waits_at = table_name
+  @people[who].gathers_at = table_name
   @people[who].has_said_start = false
   if @company(who).size == 5 { @serve(@company(who)) }
   left + @company(who)
@@ -64,7 +64,7 @@ fn Model.join(edit self, who: Int, name: Text, table_name: Text) -> List<Int> {
 
 fn Model.start(edit self, who: Int) -> List<Int> {
   say(edit @hall, @people[who].guest, "start")
-  if @people[who].waits_at is none { return [who] }
+  if @people[who].gathers_at is none { return [who] }
   is_again = @people[who].has_said_start
   @people[who].has_said_start = true
   party = @company(who)
@@ -113,7 +113,7 @@ fn listed(people: [Person]) -> Text {
 }
 
 fn Model.seated_line(self, table_name: Text) -> Text {
-  party = @sitting_order.map(at => @people[at]).filter(person => person.waits_at == table_name)
+  party = @sitting_order.map(at => @people[at]).filter(person => person.gathers_at == table_name)
   ready = party.filter(person => person.has_said_start)
   seated(listed(party), 5 - party.size, at: table_name, ready: listed(ready))
 }
@@ -123,12 +123,12 @@ fn Model.expect_agreement(edit self, audience: [Int]) {
     told = @hall.take_outbox(person.guest).text
     expect (told != "") == audience.has(at)
     expect table_names.all(name => person.names_given.has(name) or not told.contains(name))
-    if person.waits_at is some(table_name) and told != "" and not told.starts_with("Sorry") {
+    if person.gathers_at is some(table_name) and told != "" and not told.starts_with("Sorry") {
       expect told.trim_suffix(say_again) == @seated_line(table_name)
     }
 
     expect @hall.is_seated(person.guest)
-      == (person.waits_at is not none or person.dinner is not none)
+      == (person.gathers_at is not none or person.dinner is not none)
     fellows = dinner_of(@hall, person.guest).map(dinner => Set.of(dinner.guests()))
     expect fellows
       == person.dinner.map(_ => Set.of(@company(at).map(other => @people[other].guest)))

@@ -1,12 +1,12 @@
-// The terms of the hall's claims about a guest who is waiting for dinner.
+// The terms of the hall's claims about the parties that gather before dinner.
 part of hall
 
-// A guest who is waiting is in their own table's party once, and nobody is in any other.
+// A guest who is gathering is in their own table's party once, and nobody is in any other.
 spec fn has_one_seat_each(parties: Parties, guests: Guests) -> Bool {
   every venue: Venue {
     every guest: GuestId {
       seats_of(guest, party_at(parties, venue))
-        == if waits_at(guests, guest, venue) { 1 } else { 0 }
+        == if is_in_party(guests, guest, venue) { 1 } else { 0 }
     }
   }
 }
@@ -30,7 +30,7 @@ pub spec fn gets_ready(guest: GuestId, before: Hall, after: Hall) -> Bool {
   after.guests.get(guest)?.is_ready == true and before.guests.get(guest)?.is_ready != true
 }
 
-// A guest who was waiting has either begun dinner, or is still waiting and hasn't been shown out.
+// A guest who was in a party has either begun dinner, or is still in one and hasn't been shown out.
 pub spec fn keeps_seat(guest: GuestId, before: Hall, after: Hall) -> Bool {
   was = before.guests.get(guest) else return true
   if was.place is not :gathering { return true }
