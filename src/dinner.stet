@@ -15,6 +15,9 @@ pub const house_pause = 1s  // so that people can follow the house's moves
 // Stands for one connection.
 pub type GuestId = distinct Int
 
+// A guest in a party, with the name that they joined under.
+pub data Player { name: Text, guest: GuestId }
+
 // The house plays for a diner who has no guest.
 pub data Diner { name: Text, guest: GuestId? }
 
@@ -27,20 +30,18 @@ pub type Dinner {
 }
 
 // Fills the empty seats from the house, draws lots for the order, and deals.
-pub fn Dinner.new(party: [Diner], edit rng: Rng, now: MonotonicTime) -> Dinner {
+pub fn Dinner.new(party: [Player], edit rng: Rng, now: MonotonicTime) -> Dinner {
   require party.size <= seat_count
 
   claim every guest: GuestId {
-    result.has_guest(guest) == party.any(diner => diner.guest == guest)
+    result.has_guest(guest) == party.any(player => player.guest == guest)
   }
 
-  claim if party.size == 5 and party.all(diner => diner.guest is not none) {
-    result.has_five_people()
-  }
+  claim if party.size == 5 { result.has_five_people() }
 
-  var diners = copy party
+  var diners = party.map(player => Diner { name: player.name, guest: player.guest })
   for name in house.names {
-    if diners.size < seat_count and not party.any(diner => diner.name == name) {
+    if diners.size < seat_count and not party.any(player => player.name == name) {
       diners.push(Diner { name, guest: none })
     }
   }

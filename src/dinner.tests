@@ -3,7 +3,7 @@ import ./menu { Dish, Utensil }
 // Each guest's id is the position of their name.
 fn dinner_for(names: [Str], seed: Int, now: MonotonicTime) -> Dinner {
   var rng = random.new(seed)
-  party = List.filled_by(names.size, at => Diner { name: names[at], guest: GuestId(at) })
+  party = List.filled_by(names.size, at => Player { name: names[at], guest: GuestId(at) })
   Dinner.new(party, edit rng, now)
 }
 

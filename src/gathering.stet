@@ -11,8 +11,8 @@ spec fn has_one_seat_each(parties: Parties, guests: Guests) -> Bool {
   }
 }
 
-spec fn seats_of(guest: GuestId, party: [Diner]) -> Int {
-  party.count(diner => diner.guest == guest)
+spec fn seats_of(guest: GuestId, party: [Player]) -> Int {
+  party.count(player => player.guest == guest)
 }
 
 // Anyone who has just been put into a dinner is ready, or is one of five people there.

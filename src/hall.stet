@@ -4,7 +4,7 @@ part separation, gathering
 import random
 import shared_state { SharedState, Table, Tx, Visitor }
 import tasks
-import ./dinner { Diner, Dinner, GuestId, Message }
+import ./dinner { Dinner, GuestId, Message, Player }
 import ./game { Move }
 import ./menu { Utensil }
 import ./outbox { Outbox }
@@ -45,26 +45,26 @@ fn place_all(edit guests: Guests, newcomers: [GuestId], place: Place) {
   }
 }
 
-fn is_ready(guests: Guests, diner: Diner) -> Bool {
-  diner.guest is some(guest) and guests.get(guest) is some(row) and row.is_ready
+fn is_ready(guests: Guests, player: Player) -> Bool {
+  guests.get(player.guest) is some(row) and row.is_ready
 }
 
-type Parties = Table<Venue, List<Diner>>
+type Parties = Table<Venue, List<Player>>
 
 fn unseat(edit parties: Parties, guest: GuestId, venue: Venue) {
   claim only_changes_party(venue, old parties, parties)
   claim party_at(parties, venue)
-    == party_at(old parties, venue).filter(diner => diner.guest != guest)
+    == party_at(old parties, venue).filter(player => player.guest != guest)
 
-  parties.at_to_edit(venue).retain(diner => diner.guest != guest)
+  parties.at_to_edit(venue).retain(player => player.guest != guest)
   if parties.at(venue).is_empty() { parties.remove(venue) }
 }
 
-fn add_to_party(edit parties: Parties, diner: Diner, venue: Venue) {
+fn add_to_party(edit parties: Parties, player: Player, venue: Venue) {
   claim only_changes_party(venue, old parties, parties)
-  claim party_at(parties, venue) == party_at(old parties, venue) + [diner]
+  claim party_at(parties, venue) == party_at(old parties, venue) + [player]
 
-  parties.get_or_insert(venue, []).push(diner)
+  parties.get_or_insert(venue, []).push(player)
 }
 
 pub type Hall {
@@ -150,7 +150,7 @@ pub fn Hall.join(edit self, edit tx: Tx, guest: GuestId, name: Str, venue: Venue
   place = @guests.at(guest).place
   if place is :dining(_) { return @tell_place(edit tx, guest) }
   if @parties.get(venue) is some(party)
-      and party.any(diner => diner.name == name and diner.guest != guest) {
+      and party.any(player => player.name == name and player.guest != guest) {
     return @tell(edit tx, guest, "Sorry, someone at this table has that name.")
   }
 
@@ -172,8 +172,8 @@ fn Hall.sit_down(edit self, guest: GuestId, name: Str, venue: Venue) {
 
   // The guest is now in no party, and everyone else is where they were.
   prove every other: Venue {
-    every diner in party_at(@parties, other) {
-      diner.guest is some(stayer) and stayer != guest and is_in_party(old @guests, stayer, other)
+    every player in party_at(@parties, other) {
+      player.guest != guest and is_in_party(old @guests, player.guest, other)
     }
   }
 
@@ -182,7 +182,7 @@ fn Hall.sit_down(edit self, guest: GuestId, name: Str, venue: Venue) {
   row.is_ready = false
   prove is_in_party(@guests, guest, venue)
   prove parties_are_apart(@parties, @guests)
-  add_to_party(edit @parties, Diner { name, guest }, venue)
+  add_to_party(edit @parties, Player { name, guest }, venue)
 }
 
 pub fn Hall.start(edit self, edit tx: Tx, guest: GuestId) {
@@ -194,7 +194,7 @@ pub fn Hall.start(edit self, edit tx: Tx, guest: GuestId) {
 
   venue = @guests.at(guest).venue
   was_ready = replace(edit @guests.at_to_edit(guest).is_ready, true)
-  if was_ready or @parties.at(venue).all(diner => is_ready(@guests, diner)) {
+  if was_ready or @parties.at(venue).all(player => is_ready(@guests, player)) {
     return @serve(edit tx, venue)
   }
 
@@ -211,8 +211,8 @@ fn Hall.serve(edit self, edit tx: Tx, venue: Venue) {
 
   party = @parties.at(venue)
   is_full = party.size == seat_count
-  diners = party.filter(diner => is_full or is_ready(@guests, diner))
-  others = party.filter(diner => not (is_full or is_ready(@guests, diner)))
+  diners = party.filter(player => is_full or is_ready(@guests, player))
+  others = party.filter(player => not (is_full or is_ready(@guests, player)))
 
   var rng = random.new(Random.bytes(8).load_le64(0))
   dinner = Dinner.new(diners, edit rng, Clock.monotonic())
@@ -303,15 +303,16 @@ fn Hall.clear_away(edit self, edit tx: Tx, id: DinnerId, guests: [GuestId]) {
 }
 
 fn Hall.announce_party(edit self, edit tx: Tx, venue: Venue) {
-  claim only_tells(party_at(@parties, venue).filter_map(diner => diner.guest), old self, self)
+  claim only_tells(party_at(@parties, venue).map(player => player.guest), old self, self)
   claim every guest: GuestId { keeps_seat(guest, old self, self) }
 
   party = @parties.get(venue) else return
-  ready = party.filter(diner => is_ready(@guests, diner))
-  text = wording.seated_line(venue, party.map(diner => diner.name), ready.map(diner => diner.name))
-  for guest in party.filter_map(diner => diner.guest) {
-    @guests.at_to_edit(guest).outbox.add_seated_line(text)
-    tx.wake_all(output_for(guest))
+  ready = party.filter(player => is_ready(@guests, player))
+  text =
+    wording.seated_line(venue, party.map(player => player.name), ready.map(player => player.name))
+  for player in party {
+    @guests.at_to_edit(player.guest).outbox.add_seated_line(text)
+    tx.wake_all(output_for(player.guest))
   }
 }
 

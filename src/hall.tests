@@ -164,7 +164,7 @@ test "a guest has one seat, at the table of their last join" (joins: List<(u8, u
     asked[guests[who % 4]] = venues[choice % 3]
     for guest, wanted in asked {
       for venue in venues {
-        seats = hall.parties.get(venue)?.count(diner => diner.guest == guest) else 0
+        seats = hall.parties.get(venue)?.count(player => player.guest == guest) else 0
         expect seats == if venue == wanted { 1 } else { 0 }
       }
     }

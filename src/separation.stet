@@ -5,9 +5,7 @@ part of hall
 spec fn parties_are_apart(parties: Parties, guests: Guests) -> Bool {
   every venue: Venue {
     if parties.get(venue) is some(party) {
-      every diner in party {
-        diner.guest is some(guest) and is_in_party(guests, guest, venue)
-      }
+      every player in party { is_in_party(guests, player.guest, venue) }
     }
   }
 }
@@ -53,7 +51,7 @@ spec fn nobody_changes_table(before: Guests, after: Guests) -> Bool {
   every guest: GuestId { keeps_table(guest, before, after) }
 }
 
-spec fn party_at(parties: Parties, venue: Venue) -> [Diner] { parties.get(venue) else [] }
+spec fn party_at(parties: Parties, venue: Venue) -> [Player] { parties.get(venue) else [] }
 
 spec fn only_changes_party(venue: Venue, before: Parties, after: Parties) -> Bool {
   every other: Venue {
@@ -64,7 +62,7 @@ spec fn only_changes_party(venue: Venue, before: Parties, after: Parties) -> Boo
 // The guest isn't at dinner, and nobody else at that table has the name.
 pub spec fn may_join(guest: GuestId, name: Str, venue: Venue, hall: Hall) -> Bool {
   if hall.guests.get(guest) is some(row) and row.place is :dining(_) { return false }
-  every diner in party_at(hall.parties, venue) { diner.guest == guest or diner.name != name }
+  every player in party_at(hall.parties, venue) { player.guest == guest or player.name != name }
 }
 
 spec fn is_in_party(guests: Guests, guest: GuestId, venue: Venue) -> Bool {
