@@ -98,7 +98,7 @@ pub fn Hall.arrive(edit self) -> GuestId {
 }
 
 pub fn Hall.leave(edit self, edit tx: Tx, guest: GuestId) {
-  claim stays_in_company(guest, old self, self)
+  claim only_disturbs_company(guest, old self, self)
   claim every other: GuestId { other == guest or keeps_seat(other, old self, self) }
 
   place = @guests.at(guest).place
@@ -134,7 +134,15 @@ pub fn Hall.is_seated(self, guest: GuestId) -> Bool { @guests.at(guest).place is
 pub fn Hall.placed_at(self, guest: GuestId) -> MonotonicTime { @guests.at(guest).placed_at }
 
 pub fn Hall.join(edit self, edit tx: Tx, guest: GuestId, name: Str, venue: Venue) {
-  claim stays_in_parties(guest, venue, old self, self)
+  // Nobody else is disturbed but the party that the guest leaves, and the one at this table.
+  claim (old @guests).get(guest) is some(was) and every other: GuestId {
+    other == guest
+      or is_in_party(old @guests, other, venue)
+      or (was.place is :gathering and is_in_party(old @guests, other, was.venue))
+      or is_undisturbed(other, old self, self)
+  }
+
+  claim every other: GuestId { other == guest or keeps_table(other, old @guests, @guests) }
   claim every other: GuestId { other == guest or keeps_seat(other, old self, self) }
 
   // A guest is either seated at the table that they ask for, or refused, which changes nothing.
@@ -186,7 +194,7 @@ fn Hall.sit_down(edit self, guest: GuestId, name: Str, venue: Venue) {
 }
 
 pub fn Hall.start(edit self, edit tx: Tx, guest: GuestId) {
-  claim stays_in_company(guest, old self, self)
+  claim only_disturbs_company(guest, old self, self)
   claim every other: GuestId { other == guest or keeps_seat(other, old self, self) }
   claim every other: GuestId { other == guest or not gets_ready(other, old self, self) }
 
@@ -204,7 +212,7 @@ pub fn Hall.start(edit self, edit tx: Tx, guest: GuestId) {
 
 // Begins dinner for the whole party if it's full, and otherwise for those in it who are ready.
 fn Hall.serve(edit self, edit tx: Tx, venue: Venue) {
-  claim only_serves(venue, old self, self)
+  claim only_disturbs_party(venue, old self, self)
   claim nobody_is_rushed(old self, self)
   claim every guest: GuestId { keeps_seat(guest, old self, self) }
   claim every guest: GuestId { not gets_ready(guest, old self, self) }
@@ -233,7 +241,7 @@ pub fn Hall.look(edit self, edit tx: Tx, guest: GuestId) {
 }
 
 pub fn Hall.play(edit self, edit tx: Tx, guest: GuestId, move: Move) {
-  claim stays_in_company(guest, old self, self)
+  claim only_disturbs_company(guest, old self, self)
 
   :dining(id) = @guests.at(guest).place else return @tell_place(edit tx, guest)
   messages = @dinners.at_to_edit(id).play(guest, move, Clock.monotonic()) catch refusal {
@@ -244,7 +252,7 @@ pub fn Hall.play(edit self, edit tx: Tx, guest: GuestId, move: Move) {
 }
 
 pub fn Hall.give(edit self, edit tx: Tx, guest: GuestId, utensil: Utensil, name: Str) {
-  claim stays_in_company(guest, old self, self)
+  claim only_disturbs_company(guest, old self, self)
 
   :dining(id) = @guests.at(guest).place else return @tell_place(edit tx, guest)
   @play(edit tx, guest, :give(utensil, @dinners.at(id).seat_named(name)))
@@ -257,7 +265,7 @@ pub fn Hall.overdue_dinners(self) -> List<DinnerId> {
 
 // The dinner may have moved on, or ended, since it was found to be overdue.
 pub fn Hall.play_if_overdue(edit self, edit tx: Tx, id: DinnerId) {
-  claim stays_at_dinner(id, old self, self)
+  claim only_disturbs_dinner(id, old self, self)
 
   if not @dinners.has(id) { return }
   messages = @dinners.at_to_edit(id).play_if_overdue(Clock.monotonic())
@@ -266,7 +274,7 @@ pub fn Hall.play_if_overdue(edit self, edit tx: Tx, id: DinnerId) {
 
 // A bug may have left the dinner in any state, so this doesn't ask it who its guests are.
 pub fn Hall.call_off(edit self, edit tx: Tx, id: DinnerId) {
-  claim stays_at_dinner(id, old self, self)
+  claim only_disturbs_dinner(id, old self, self)
 
   guests = @guests.keys_where((_, guest) => guest.place == :dining(id))
   for guest in guests {
@@ -282,7 +290,7 @@ pub fn Hall.call_off(edit self, edit tx: Tx, id: DinnerId) {
 fn Hall.follow_up(edit self, edit tx: Tx, id: DinnerId, messages: [Message]) {
   proved require @dinners.get(id) is some(dinner) and dinner.are_for_guests(messages)
 
-  claim stays_at_dinner(id, old self, self)
+  claim only_disturbs_dinner(id, old self, self)
   claim only_sends_to_foyer(old @guests, @guests)
 
   @deliver(edit tx, messages)
@@ -292,7 +300,7 @@ fn Hall.follow_up(edit self, edit tx: Tx, id: DinnerId, messages: [Message]) {
 fn Hall.clear_away(edit self, edit tx: Tx, id: DinnerId, guests: [GuestId]) {
   proved require every guest in guests { is_nowhere_else(@guests, guest, id) }
 
-  claim stays_at_dinner(id, old self, self)
+  claim only_disturbs_dinner(id, old self, self)
   claim only_sends_to_foyer(old @guests, @guests)
 
   @dinners.remove(id)

@@ -1,4 +1,4 @@
-// The terms of the hall's claims, which say that tables are kept apart.
+// The terms of the hall's claims that tables are kept apart, and of what each change leaves alone.
 part of hall
 
 // A party only has people who asked for its table, and are still gathering there.
@@ -51,22 +51,10 @@ spec fn nobody_changes_table(before: Guests, after: Guests) -> Bool {
   every guest: GuestId { keeps_table(guest, before, after) }
 }
 
-spec fn party_at(parties: Parties, venue: Venue) -> [Player] { parties.get(venue) else [] }
-
 spec fn only_changes_party(venue: Venue, before: Parties, after: Parties) -> Bool {
   every other: Venue {
     other == venue or identical(after.get(other), before.get(other))
   }
-}
-
-// The guest isn't at dinner, and nobody else at that table has the name.
-pub spec fn may_join(guest: GuestId, name: Str, venue: Venue, hall: Hall) -> Bool {
-  if hall.guests.get(guest) is some(row) and row.place is :dining(_) { return false }
-  every player in party_at(hall.parties, venue) { player.guest == guest or player.name != name }
-}
-
-spec fn is_in_party(guests: Guests, guest: GuestId, venue: Venue) -> Bool {
-  guests.get(guest) is some(row) and row.place is :gathering and row.venue == venue
 }
 
 // The guest is at this dinner, or has gone.
@@ -84,65 +72,27 @@ pub spec fn is_undisturbed(guest: GuestId, before: Hall, after: Hall) -> Bool {
   }
 }
 
-// Nobody is disturbed but the guest who acted, and the party that's gathering at this table.
-pub spec fn stays_in_party(actor: GuestId, venue: Venue, before: Hall, after: Hall) -> Bool {
+// Nobody is disturbed but the party at this table.
+pub spec fn only_disturbs_party(venue: Venue, before: Hall, after: Hall) -> Bool {
   nobody_changes_table(before.guests, after.guests) and every guest: GuestId {
-    guest == actor
-      or is_in_party(before.guests, guest, venue)
-      or is_undisturbed(guest, before, after)
-  }
-}
-
-// Nobody is disturbed but the guest who joined, the party that they left and the one at this table.
-pub spec fn stays_in_parties(joiner: GuestId, venue: Venue, before: Hall, after: Hall) -> Bool {
-  row = before.guests.get(joiner) else return false
-  every guest: GuestId {
-    if guest != joiner {
-      keeps_table(guest, before.guests, after.guests)
-        and ((row.place is :gathering and is_in_party(before.guests, guest, row.venue))
-          or is_in_party(before.guests, guest, venue)
-          or is_undisturbed(guest, before, after))
-    }
+    is_in_party(before.guests, guest, venue) or is_undisturbed(guest, before, after)
   }
 }
 
 // Nobody is disturbed but those at this dinner.
-pub spec fn stays_at_dinner(id: DinnerId, before: Hall, after: Hall) -> Bool {
+pub spec fn only_disturbs_dinner(id: DinnerId, before: Hall, after: Hall) -> Bool {
   nobody_changes_table(before.guests, after.guests) and every guest: GuestId {
     is_nowhere_else(before.guests, guest, id) or is_undisturbed(guest, before, after)
   }
 }
 
 // Nobody is disturbed but the guest who acted, and those in their own party or at their own dinner.
-pub spec fn stays_in_company(actor: GuestId, before: Hall, after: Hall) -> Bool {
+pub spec fn only_disturbs_company(actor: GuestId, before: Hall, after: Hall) -> Bool {
   row = before.guests.get(actor) else return false
   match row.place {
     :foyer => every guest: GuestId { guest == actor or is_undisturbed(guest, before, after) }
-    :gathering => stays_in_party(actor, row.venue, before, after)
-    :dining(id) => stays_at_dinner(id, before, after)
-  }
-}
-
-// The guest is now in this table's party, and isn't ready. Nobody else has changed, and nor has any
-// party but this one and the one that the guest left.
-spec fn has_sat_down(guest: GuestId, venue: Venue, before: Hall, after: Hall) -> Bool {
-  is_in_party(after.guests, guest, venue)
-    and after.guests.get(guest)?.is_ready == false
-    and identical(after.dinners, before.dinners)
-    and every other: GuestId {
-      other == guest or identical(after.guests.get(other), before.guests.get(other))
-    }
-    and every other: Venue {
-      other == venue
-        or is_in_party(before.guests, guest, other)
-        or identical(after.parties.get(other), before.parties.get(other))
-    }
-}
-
-// Nobody is disturbed but the party at this table.
-spec fn only_serves(venue: Venue, before: Hall, after: Hall) -> Bool {
-  nobody_changes_table(before.guests, after.guests) and every guest: GuestId {
-    is_in_party(before.guests, guest, venue) or is_undisturbed(guest, before, after)
+    :gathering => only_disturbs_party(row.venue, before, after)
+    :dining(id) => only_disturbs_dinner(id, before, after)
   }
 }
 
@@ -174,6 +124,17 @@ spec fn only_places(newcomers: [GuestId], place: Place, before: Guests, after: G
         and now.is_ready == was.is_ready
     } else {
       identical(after.get(guest), before.get(guest))
+    }
+  }
+}
+
+// Every guest is where they were or in the foyer, and is as ready as they were.
+spec fn only_sends_to_foyer(before: Guests, after: Guests) -> Bool {
+  every guest: GuestId {
+    if after.get(guest) is some(now) {
+      before.get(guest) is some(was)
+        and (now.place is :foyer or now.place == was.place)
+        and now.is_ready == was.is_ready
     }
   }
 }
