@@ -3,7 +3,7 @@ import ./game { Move }
 import ./menu { Dish, Utensil }
 import ./venue { Venue }
 
-const max_name_size = 16
+pub const max_name_size = 16
 
 pub type Command =
   | join(name: Text, venue: Venue)
@@ -15,8 +15,8 @@ pub type Command =
   | help
   | quit
 
-// Why a line isn't a command. The advice never quotes the line.
-pub data Mistake { advice: Text }
+// Why a line isn't a command. It holds none of the line, so the reply can't quote it.
+pub type Mistake = bad_join | bad_request | bad_eat | bad_give | bad_fold | unknown_command
 
 pub fn parse(line: [u8]) -> Command fails Mistake {
   text = line.utf8_lossy().lower_ascii()
@@ -25,32 +25,26 @@ pub fn parse(line: [u8]) -> Command fails Mistake {
     ["join", name, table_name] if is_name(name) and is_name(table_name) => {
       :join(capitalized(name), :named(table_name))
     }
-    ["join", ..] => fail Mistake {
-      advice: "say 'join NAME' or 'join NAME TABLE', each with up to {max_name_size} of a-z and 0-9",
-    }
+    ["join", ..] => fail Mistake.bad_join
     ["request", word] if Utensil.from_name(word) is some(utensil) => :play(:request(utensil))
-    ["request", ..] => fail Mistake {
-      advice: "say 'request fork', 'request spoon' or 'request nutcracker'",
-    }
+    ["request", ..] => fail Mistake.bad_request
     ["eat", word] if Dish.from_name(word) is some(dish) => :play(:eat(dish))
-    ["eat", ..] => fail Mistake { advice: "say 'eat DISH', with the dish on one of your cards" }
+    ["eat", ..] => fail Mistake.bad_eat
     ["give", word, name] if Utensil.from_name(word) is some(utensil) and is_name(name) => {
       :give(utensil, capitalized(name))
     }
-    ["give", ..] => fail Mistake { advice: "say 'give UTENSIL NAME', such as 'give fork Kant'" }
+    ["give", ..] => fail Mistake.bad_give
     [word] if Utensil.from_name(word) is some(utensil) => :play(:request(utensil))
     ["wait"] => :play(:wait)
     ["fold"] => :play(:fold(none))
     ["fold", word] if Dish.from_name(word) is some(dish) => :play(:fold(dish))
-    ["fold", ..] => fail Mistake {
-      advice: "say 'fold', or 'fold DISH' with the dish on one of your cards",
-    }
+    ["fold", ..] => fail Mistake.bad_fold
     ["start"] => :start
     ["look"] => :look
     ["menu"] => :menu
     ["help"] => :help
     ["quit"] => :quit
-    else => fail Mistake { advice: "that isn't a command. Try 'help'" }
+    else => fail Mistake.unknown_command
   }
 }
 

@@ -53,7 +53,7 @@ pub fn Dinner.new(party: [Player], edit rng: Rng, now: MonotonicTime) -> Dinner 
 }
 
 pub fn Dinner.opening(self) -> List<Message> {
-  @tell_each(seat => "Dinner is served.\n{@scene(seat)}")
+  @tell_each(seat => "{wording.dinner_served}\n{@scene(seat)}")
 }
 
 pub fn Dinner.look(self, guest: GuestId) -> Text { @scene(@seat_of(guest)) }
@@ -104,7 +104,7 @@ fn Dinner.play_for_house(edit self, seat: Seat, move: Move, now: MonotonicTime) 
 
 fn lateness_notice(diner: Diner) -> Text {
   if diner.guest is none { return "" }
-  "{diner.name} is lost in thought, so the house makes this move.\n"
+  "{wording.lateness_of(diner.name)}\n"
 }
 
 // The seat keeps its utensils and its place in a queue, so leaving does nothing to the others.
@@ -118,7 +118,7 @@ pub fn Dinner.leave(edit self, guest: GuestId, now: MonotonicTime) -> List<Messa
   seat = @seat_of(guest)
   @diners[seat].guest = none
   if @game.to_move() == seat { @start_clock(now) }
-  @tell_each(_ => "{@diners[seat].name} has left, and the house takes over that seat.")
+  @tell_each(_ => wording.departure_of(@diners[seat].name))
 }
 
 pub fn Dinner.guests(self) -> List<GuestId> {

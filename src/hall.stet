@@ -124,7 +124,7 @@ pub fn Hall.leave(edit self, edit tx: Tx, guest: GuestId) {
 pub fn Hall.show_out(edit self, edit tx: Tx, guest: GuestId) {
   claim only_tells([guest], old self, self)
 
-  @tell(edit tx, guest, "Goodbye.")
+  @tell(edit tx, guest, wording.goodbye)
   @guests.at_to_edit(guest).outbox.close()
 }
 
@@ -159,7 +159,7 @@ pub fn Hall.join(edit self, edit tx: Tx, guest: GuestId, name: Str, venue: Venue
   if place is :dining(_) { return @tell_place(edit tx, guest) }
   if @parties.get(venue) is some(party)
       and party.any(player => player.name == name and player.guest != guest) {
-    return @tell(edit tx, guest, "Sorry, someone at this table has that name.")
+    return @tell(edit tx, guest, wording.name_taken)
   }
 
   last_venue = copy @guests.at(guest).venue
@@ -207,7 +207,7 @@ pub fn Hall.start(edit self, edit tx: Tx, guest: GuestId) {
   }
 
   @announce_party(edit tx, venue)
-  @tell(edit tx, guest, "Say 'start' again to begin without those who aren't ready.")
+  @tell(edit tx, guest, wording.start_again)
 }
 
 // Begins dinner for the whole party if it's full, and otherwise for those in it who are ready.
@@ -280,7 +280,7 @@ pub fn Hall.call_off(edit self, edit tx: Tx, id: DinnerId) {
   for guest in guests {
     invariant only_tells(guests, old self, self)
 
-    @tell(edit tx, guest, "Sorry, a fault in the server has ended this dinner.")
+    @tell(edit tx, guest, wording.dinner_called_off)
   }
 
   @clear_away(edit tx, id, guests)
@@ -328,8 +328,8 @@ fn Hall.announce_party(edit self, edit tx: Tx, venue: Venue) {
 fn Hall.tell_place(edit self, edit tx: Tx, guest: GuestId) {
   text = match @guests.at(guest).place {
     :foyer => wording.no_seat(@guests.at(guest).venue)
-    :gathering => "Sorry, you're seated, but dinner hasn't begun. Wait for others, or say 'start'."
-    :dining(_) => "Sorry, your dinner has already begun."
+    :gathering => wording.dinner_not_begun
+    :dining(_) => wording.dinner_already_begun
   }
 
   @tell(edit tx, guest, text)

@@ -1,4 +1,5 @@
 // What a guest has yet to be sent, and what happens when they fall behind.
+import ./wording
 
 pub const max_outbox_size = 64 << 10
 
@@ -23,7 +24,7 @@ pub fn Outbox.add(edit self, text: Str) {
   }
 
   @is_last = not @has_room_for(text)
-  @add_line(if @is_last { "You have fallen too far behind. Goodbye." } else { text })
+  @add_line(if @is_last { wording.too_far_behind } else { text })
 }
 
 // Other people can cause any number of these, so one never disconnects the guest.

@@ -79,7 +79,7 @@ fn has_output(guest: GuestId) -> Bool { shared_state.read(Shared, hall => hall.h
 fn answer(edit hall: Hall, edit tx: Tx, guest: GuestId, line: [u8]) {
   // People type these lines by hand, so a mistake doesn't cost them their connection.
   parsed = command.parse(line) catch mistake {
-    return hall.tell(edit tx, guest, "Sorry, {mistake.advice}.")
+    return hall.tell(edit tx, guest, wording.advice(mistake))
   }
 
   match parsed {
@@ -95,13 +95,13 @@ fn answer(edit hall: Hall, edit tx: Tx, guest: GuestId, line: [u8]) {
 }
 
 pub fn send_goodbye(socket: net.Conn, reason: listener.EndReason) {
-  why = match reason {
-    :full => "The server is full."
-    :draining => "The server is closing."
-    :idle => "You have been silent for too long."
-    :too_long => "That line is too long."
+  goodbye = match reason {
+    :full => wording.server_full
+    :draining => wording.server_closing
+    :idle => wording.silent_too_long
+    :too_long => wording.line_too_long
     :stopped(_) | :closed | :aborted => return
   }
 
-  _ = Net.write(socket, "{why} Goodbye.\n")
+  _ = Net.write(socket, "{goodbye}\n")
 }

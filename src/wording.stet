@@ -1,6 +1,7 @@
-// What players read. Each public text is one or more lines, without the last line's ending.
+// All that players read. Each public text is one or more lines, without the last line's ending.
 import unicode
 import ./board { jam_fine, starting_tokens }
+import ./command { Mistake, max_name_size }
 import ./cutlery { Handover }
 import ./game { Move, Refusal, Report, View, round_count }
 import ./jam { Group }
@@ -9,6 +10,26 @@ import ./seat { Seat, all_seats, seat_count }
 import ./venue { Venue }
 
 pub const welcome = "Welcome to Philosophers at Dinner. Say 'join NAME' to sit down, or 'help'."
+
+// Each of these is the last line of a connection.
+pub const goodbye = "Goodbye."
+pub const server_full = "The server is full. Goodbye."
+pub const server_closing = "The server is closing. Goodbye."
+pub const silent_too_long = "You have been silent for too long. Goodbye."
+pub const line_too_long = "That line is too long. Goodbye."
+pub const too_far_behind = "You have fallen too far behind. Goodbye."
+
+pub fn advice(mistake: Mistake) -> Text {
+  match mistake {
+    :bad_join =>
+      "Sorry, say 'join NAME' or 'join NAME TABLE', each with up to {max_name_size} of a-z and 0-9."
+    :bad_request => "Sorry, say 'request fork', 'request spoon' or 'request nutcracker'."
+    :bad_eat => "Sorry, say 'eat DISH', with the dish on one of your cards."
+    :bad_give => "Sorry, say 'give UTENSIL NAME', such as 'give fork Kant'."
+    :bad_fold => "Sorry, say 'fold', or 'fold DISH' with the dish on one of your cards."
+    :unknown_command => "Sorry, that isn't a command. Try 'help'."
+  }
+}
 
 pub fn help(turn_time: Duration, queue_turn_time: Duration) -> Text {
   """
@@ -55,6 +76,15 @@ pub fn seated_line(venue: Venue, names: [Text], ready: [Text]) -> Text {
   "{heading}: {listed(names)}. Wait for {seat_count - names.size} more, or say 'start' to let the house fill in.{readiness}"
 }
 
+pub const start_again = "Say 'start' again to begin without those who aren't ready."
+pub const name_taken = "Sorry, someone at this table has that name."
+
+pub const dinner_not_begun =
+  "Sorry, you're seated, but dinner hasn't begun. Wait for others, or say 'start'."
+
+pub const dinner_already_begun = "Sorry, your dinner has already begun."
+pub const dinner_called_off = "Sorry, a fault in the server has ended this dinner."
+
 pub fn invitation(venue: Venue) -> Text { "Say '{join_command(venue)}' to dine again, or 'quit'." }
 
 pub fn no_seat(last_venue: Venue) -> Text {
@@ -71,6 +101,8 @@ fn join_command(venue: Venue) -> Text {
 pub fn whole_menu() -> Text {
   "The menu:\n" + Dish.all.map(dish => "  {card(dish)}").join("\n")
 }
+
+pub const dinner_served = "Dinner is served."
 
 // Here and below, `names` has a name for each seat.
 pub fn report(move: Report, names: [Text]) -> Text {
@@ -172,6 +204,10 @@ fn command_for(move: Move) -> Text {
 }
 
 pub fn turn_of(name: Str) -> Text { "It's {name}'s turn." }
+
+pub fn lateness_of(name: Str) -> Text { "{name} is lost in thought, so the house makes this move." }
+
+pub fn departure_of(name: Str) -> Text { "{name} has left, and the house takes over that seat." }
 
 pub fn refusal(reason: Refusal) -> Text {
   match reason {

@@ -59,6 +59,11 @@ test "a lone winner wins" {
   expect results([20, 29, 20, 28, 20], [1], diners).starts_with("Dinner is over. Bob wins!\n")
 }
 
+test advice {
+  :bad_request => "Sorry, say 'request fork', 'request spoon' or 'request nutcracker'."
+  :bad_eat     => "Sorry, say 'eat DISH', with the dish on one of your cards."
+}
+
 test refusal {
   :not_your_turn            => "Sorry, it isn't your turn."
   :holds_every_copy(:spoon) => "Sorry, you already hold every spoon."
