@@ -1,5 +1,5 @@
 // The lines that a player can send.
-import ./game { Move }
+import ./game { SpokenMove }
 import ./menu { Dish, Utensil }
 import ./venue { Venue }
 
@@ -8,8 +8,7 @@ pub const max_name_size = 16
 pub type Command =
   | join(name: Text, venue: Venue)
   | start
-  | play(Move)
-  | give(utensil: Utensil, name: Text)  // This becomes a move once the name's seat is known.
+  | play(SpokenMove)
   | look
   | menu
   | help
@@ -31,7 +30,7 @@ pub fn parse(line: [u8]) -> Command fails Mistake {
     ["eat", word] if Dish.from_name(word) is some(dish) => :play(:eat(dish))
     ["eat", ..] => fail Mistake.bad_eat
     ["give", word, name] if Utensil.from_name(word) is some(utensil) and is_name(name) => {
-      :give(utensil, capitalized(name))
+      :play(:give(utensil, capitalized(name)))
     }
     ["give", ..] => fail Mistake.bad_give
     [word] if Utensil.from_name(word) is some(utensil) => :play(:request(utensil))
@@ -61,8 +60,8 @@ expect parse("join ann\tOak2 ") == :join("Ann", :named("oak2"))
 expect parse("request\tspoon") == :play(:request(:spoon))
 expect parse("spoon") == :play(:request(:spoon))
 expect parse("eat crab") == :play(:eat(:crab))
-expect parse("Give FORK kANT") == :give(:fork, "Kant")
-expect parse("give fork spoon") == :give(:fork, "Spoon")
+expect parse("Give FORK kANT") == :play(:give(:fork, "Kant"))
+expect parse("give fork spoon") == :play(:give(:fork, "Spoon"))
 expect parse("give fork {"a".repeat(17)}") fails _
 expect parse("Wait") == :play(:wait)
 expect parse("fold") == :play(:fold(none))

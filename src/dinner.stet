@@ -2,7 +2,7 @@
 part secrecy
 
 import random { Rng }
-import ./game { Game, Move, Refusal, same_cards, same_in_public }
+import ./game { Game, Move, MoveWith, Refusal, SpokenMove, same_cards, same_in_public }
 import ./house
 import ./menu { Utensil }
 import ./seat { Seat, all_seats, seat_count }
@@ -58,14 +58,20 @@ pub fn Dinner.opening(self) -> List<Message> {
 
 pub fn Dinner.look(self, guest: GuestId) -> Text { @scene(@seat_of(guest)) }
 
-pub fn Dinner.play(edit self, guest: GuestId, move: Move, now: MonotonicTime) -> List<Message>
-    fails Refusal {
+pub fn Dinner.play(
+  edit self,
+  guest: GuestId,
+  spoken: SpokenMove,
+  now: MonotonicTime,
+) -> List<Message> fails Refusal {
   // A guest only ever moves for their own seat, on its turn, and may make any move that it may.
   claim if succeeds {
     (old @game).to_move() is some(seat) and (old @diners)[seat].guest == guest
   }
 
-  claim succeeds == ((old @game).view((old self).seat_of(guest)).refusal(move) is none)
+  claim succeeds
+    == ((old self).resolve(spoken) is some(meant)
+      and (old @game).view((old self).seat_of(guest)).refusal(meant) is none)
 
   // A refused move costs no turn, and doesn't stop the clock.
   claim if fails { identical(self, old self) }
@@ -73,7 +79,33 @@ pub fn Dinner.play(edit self, guest: GuestId, move: Move, now: MonotonicTime) ->
   // Nobody comes or goes, and only this dinner's guests are told.
   claim if succeeds { identical(@diners, old @diners) and @are_for_guests(result) }
 
-  @play_seat(@seat_of(guest), move, now)
+  seat = @seat_of(guest)
+  if @resolve(spoken) is some(move) { return @play_seat(seat, move, now) }
+  fail (@game.view(seat).turn_refusal(is_queue_move: false) else Refusal.no_such_diner)
+}
+
+// Returns none for a gift to a name that isn't at this dinner.
+fn Dinner.resolve(self, spoken: SpokenMove) -> Move? {
+  // A gift is for the seat with that name, and any other move is just as it was spoken.
+  claim match spoken {
+    :give(utensil, name) => if @seat_named(name) is some(to) {
+      result == :give(utensil, to)
+    } else {
+      result is none
+    }
+    :request(utensil) => result == :request(utensil)
+    :eat(dish) => result == :eat(dish)
+    :wait => result == :wait
+    :fold(given_up) => result == :fold(given_up)
+  }
+
+  match spoken {
+    :give(utensil, name) => :give(utensil, try @seat_named(name))
+    :request(utensil) => :request(utensil)
+    :eat(dish) => :eat(dish)
+    :wait => :wait
+    :fold(given_up) => :fold(given_up)
+  }
 }
 
 pub fn Dinner.is_overdue(self, now: MonotonicTime) -> Bool { now >= @deadline }
@@ -125,16 +157,6 @@ pub fn Dinner.guests(self) -> List<GuestId> {
   claim every guest: GuestId { result.has(guest) == @has_guest(guest) }
 
   @diners.filter_map(diner => diner.guest)
-}
-
-pub fn Dinner.seat_named(self, name: Str) -> Seat? {
-  claim if result is some(seat) {
-    @diners[seat].name == name
-  } else {
-    every seat in 0..seat_count { @diners[seat].name != name }
-  }
-
-  all_seats.first_where(seat => @diners[seat].name == name)
 }
 
 pub spec fn Dinner.has_guest(self, guest: GuestId) -> Bool {
@@ -208,4 +230,14 @@ fn Dinner.seat_of(self, guest: GuestId) -> Seat {
 
   all_seats.first_where(seat => @diners[seat].guest == guest)
     else panic("the guest isn't at this dinner")
+}
+
+fn Dinner.seat_named(self, name: Str) -> Seat? {
+  claim if result is some(seat) {
+    @diners[seat].name == name
+  } else {
+    every seat in 0..seat_count { @diners[seat].name != name }
+  }
+
+  all_seats.first_where(seat => @diners[seat].name == name)
 }

@@ -18,12 +18,16 @@ pub type Game {
   rng: Rng,                    // decides where a used card goes in the deck
 }
 
-pub type Move =
+pub type MoveWith<Recipient> =
   | request(Utensil)
   | eat(Dish)
-  | give(utensil: Utensil, to: Seat?)  // `to` is none for a name that isn't at the dinner.
+  | give(utensil: Utensil, to: Recipient)
   | wait
   | fold(given_up: Dish?)
+
+// A player says who a gift is for by name, but the rules only know of seats.
+pub type SpokenMove = MoveWith<Text>
+pub type Move = MoveWith<Seat>
 
 pub type Refusal =
   | not_your_turn
@@ -80,18 +84,21 @@ pub proof fn cards_are_secret(one: Game, other: Game, seat: Seat) {
   claim one.view(seat) == other.view(seat)
 }
 
-pub fn View.refusal(self, move: Move) -> Refusal? {
+// The refusals that come first, and only depend on whether it's a move for someone in a queue.
+pub fn View.turn_refusal(self, is_queue_move: Bool) -> Refusal? {
   if @to_move != @seat { return :not_your_turn }
-  is_queuing = @board.cutlery.is_queuing(@seat)
+  if @board.cutlery.is_queuing(@seat) == is_queue_move { return none }
+  if is_queue_move { :not_in_a_queue } else { :in_a_queue }
+}
+
+pub fn View.refusal(self, move: Move) -> Refusal? {
+  if @turn_refusal(is_queue_move: move is :wait | :fold(_)) is some(refusal) { return refusal }
   match move {
-    :request(_) | :eat(_) | :give(_, _) if is_queuing => :in_a_queue
-    :wait | :fold(_) if not is_queuing => :not_in_a_queue
     :request(utensil) => {
       held = @board.cutlery.supply(utensil).held[@seat]
       if held == utensil.copies { :holds_every_copy(utensil) } else { none }
     }
-    :give(_, none) => :no_such_diner
-    :give(utensil, some(to)) => {
+    :give(utensil, to) => {
       supply = @board.cutlery.supply(utensil)
       if to == @seat { return :no_such_diner }
       if supply.held[@seat] == 0 { return :no_utensil(utensil) }
@@ -113,8 +120,7 @@ pub fn Game.play(edit self, seat: Seat, move: Move) -> Report fails Refusal {
       :eat(dish) => not was_queuing and (old @cards)[seat].has(dish) and every utensil: Utensil {
         (old @board).cutlery.supply(utensil).held[seat] >= dish.needs(utensil)
       }
-      :give(_, none) => false
-      :give(utensil, some(to)) => {
+      :give(utensil, to) => {
         supply = (old @board).cutlery.supply(utensil)
         not was_queuing
           and to != seat
@@ -185,7 +191,7 @@ pub fn Game.play(edit self, seat: Seat, move: Move) -> Report fails Refusal {
       @replace_card(seat, dish)
       @board.eat(seat, dish)
     }
-    :give(utensil, to) => @board.give(seat, utensil, to else panic("the gift is for nobody"))
+    :give(utensil, to) => @board.give(seat, utensil, to)
     :wait => @board.wait(seat)
     :fold(given_up) => {
       if given_up is some(dish) { @replace_card(seat, dish) }

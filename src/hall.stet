@@ -5,8 +5,7 @@ import random
 import shared_state { SharedState, Table, Tx, Visitor }
 import tasks
 import ./dinner { Dinner, GuestId, Message, Player }
-import ./game { Move }
-import ./menu { Utensil }
+import ./game { SpokenMove }
 import ./outbox { Outbox }
 import ./seat { seat_count }
 import ./venue { Venue }
@@ -240,7 +239,7 @@ pub fn Hall.look(edit self, edit tx: Tx, guest: GuestId) {
   @tell(edit tx, guest, @dinners.at(id).look(guest))
 }
 
-pub fn Hall.play(edit self, edit tx: Tx, guest: GuestId, move: Move) {
+pub fn Hall.play(edit self, edit tx: Tx, guest: GuestId, move: SpokenMove) {
   claim only_disturbs_company(guest, old self, self)
 
   :dining(id) = @guests.at(guest).place else return @tell_place(edit tx, guest)
@@ -249,13 +248,6 @@ pub fn Hall.play(edit self, edit tx: Tx, guest: GuestId, move: Move) {
   }
 
   @follow_up(edit tx, id, messages)
-}
-
-pub fn Hall.give(edit self, edit tx: Tx, guest: GuestId, utensil: Utensil, name: Str) {
-  claim only_disturbs_company(guest, old self, self)
-
-  :dining(id) = @guests.at(guest).place else return @tell_place(edit tx, guest)
-  @play(edit tx, guest, :give(utensil, @dinners.at(id).seat_named(name)))
 }
 
 pub fn Hall.overdue_dinners(self) -> List<DinnerId> {

@@ -24,10 +24,12 @@ spec fn read_alike(one: [Message], other: [Message], reader: GuestId) -> Bool {
   }
 }
 
-spec fn uses_a_card(move: Move) -> Bool { move is :eat(_) | :fold(some(_)) }
+spec fn uses_a_card<Recipient>(move: MoveWith<Recipient>) -> Bool {
+  move is :eat(_) | :fold(some(_))
+}
 
 // The moves differ at most in which card is given up.
-spec fn sound_alike(one: Move, other: Move) -> Bool {
+spec fn sound_alike(one: SpokenMove, other: SpokenMove) -> Bool {
   one == other or (one is :fold(some(_)) and other is :fold(some(_)))
 }
 
@@ -70,7 +72,7 @@ pub fn refusal_keeps_secrets(
   edit other: Dinner,
   reader: GuestId,
   mover: GuestId,
-  move: Move,
+  move: SpokenMove,
   now: MonotonicTime,
 ) -> ProofOnly<Bool> fails nothing {
   proved require look_alike(one, other, reader) and (mover == reader or not uses_a_card(move))
@@ -95,12 +97,17 @@ pub fn gift_keeps_secrets(
 
   claim result
 
-  refusal = refusal_of(edit one, giver, :give(utensil, one.seat_named(name)), now)
-  other_refusal = refusal_of(edit other, giver, :give(utensil, other.seat_named(name)), now)
+  refusal = refusal_of(edit one, giver, :give(utensil, name), now)
+  other_refusal = refusal_of(edit other, giver, :give(utensil, name), now)
   proof_only(refusal == other_refusal)
 }
 
-fn refusal_of(edit dinner: Dinner, mover: GuestId, move: Move, now: MonotonicTime) -> Refusal? {
+fn refusal_of(
+  edit dinner: Dinner,
+  mover: GuestId,
+  move: SpokenMove,
+  now: MonotonicTime,
+) -> Refusal? {
   _ = dinner.play(mover, move, now) catch refusal { return refusal }
   none
 }
@@ -112,8 +119,8 @@ pub fn move_keeps_secrets(
   edit other: Dinner,
   reader: GuestId,
   mover: GuestId,
-  move: Move,
-  other_move: Move,
+  move: SpokenMove,
+  other_move: SpokenMove,
   now: MonotonicTime,
 ) -> ProofOnly<Bool> fails nothing {
   proved require look_alike(one, other, reader) and sound_alike(move, other_move)

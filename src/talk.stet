@@ -86,7 +86,6 @@ fn answer(edit hall: Hall, edit tx: Tx, guest: GuestId, line: [u8]) {
     :join(name, venue) => hall.join(edit tx, guest, name, venue)
     :start => hall.start(edit tx, guest)
     :play(move) => hall.play(edit tx, guest, move)
-    :give(utensil, name) => hall.give(edit tx, guest, utensil, name)
     :look => hall.look(edit tx, guest)
     :menu => hall.tell(edit tx, guest, wording.whole_menu())
     :help => hall.tell(edit tx, guest, wording.help(turn_time, queue_turn_time))
