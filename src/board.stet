@@ -196,18 +196,21 @@ pub fn Board.wait(edit self, seat: Seat) -> Outcome {
   proved require @cutlery.is_queuing(seat)
 
   claim describes(result, old @cutlery, @cutlery, seat)
-  claim every other in 0..seat_count {
-    @tokens[other] == (old @tokens)[other] + gain(result, seat, other)
-  }
+  claim @cutlery == old @cutlery
 
-  // Each other holder collects one token, and the waiting diner pays exactly what they collect.
+  // The rule has two halves. Each other holder collects one token, and nobody else collects any.
   claim result is :waited(awaited, _) and every other in 0..seat_count {
     is_holder = @cutlery.supply(awaited).held[other] > 0
     other == seat or @tokens[other] == (old @tokens)[other] + Int(is_holder)
   }
 
+  // And the diner who waits pays exactly what they collect.
   claim @tokens.sum() == (old @tokens).sum()
-  claim @cutlery == old @cutlery
+
+  // This follows from the rule, and puts it in the terms that `Game.play` uses for every move.
+  claim every other in 0..seat_count {
+    @tokens[other] == (old @tokens)[other] + gain(result, seat, other)
+  }
 
   utensil = @cutlery.awaited(seat) else panic("the diner isn't in a queue")
   var paid = nobody

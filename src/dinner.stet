@@ -115,7 +115,8 @@ pub fn Dinner.play_if_overdue(edit self, now: MonotonicTime) -> List<Message> {
   claim identical(@diners, old @diners) and @are_for_guests(result)
   claim if now < old @deadline { result.is_empty() and identical(self, old self) }
 
-  // An overdue turn is played, once, and guests are told of that move and of nothing else.
+  // An overdue turn is handed to `play_for_house`, once, and guests are told just what it returns.
+  // That it makes one move, and tells of just that move, is only tested.
   claim Dinner.play_for_house.calls.size <= 1
   claim if now >= old @deadline and (old @game).to_move() is not none {
     last Dinner.play_for_house returned told and identical(told, result)

@@ -140,27 +140,30 @@ pub fn Game.play(edit self, seat: Seat, move: Move) -> Report fails Refusal {
       and describes(result.outcome, (old @board).cutlery, @board.cutlery, seat)
   }
 
-  // Each move uses up one turn, so nobody is passed over.
+  // Each move uses up one turn. That the turn then goes to the next seat is only tested.
   claim if succeeds { @turns_taken == old @turns_taken + 1 }
 
-  // Tokens change by the move's own meal, fine or wait, and in no other way.
+  // The rule for tokens: they change by the move's own meal, fine or wait, and in no other way.
   claim if succeeds {
     every other in 0..seat_count {
       @board.tokens[other] == (old @board).tokens[other] + gain(result.outcome, seat, other)
     }
   }
 
+  // The next three follow from that rule. They don't use `gain`, so they'd catch a slip in it.
+  // First, tokens only enter play by a meal, and only leave it by a fine.
   claim if succeeds {
     @board.tokens.sum() == (old @board).tokens.sum() + reward(result.outcome)
   }
 
-  // Nobody loses a token but by their own wait or jam, and a fold or a gift is free for everyone.
+  // Second, nobody loses a token but by their own wait or jam.
   claim every other in 0..seat_count {
     if @board.tokens[other] < (old @board).tokens[other] {
       succeeds and other == seat and (move is :wait or result.outcome is :jammed(_, _, _))
     }
   }
 
+  // Third, a fold or a gift is free for everyone.
   claim if move is :fold(_) | :give(_, _) { @board.tokens == (old @board).tokens }
 
   // A wait is remembered until that diner's next request, which is the only way into a queue.
