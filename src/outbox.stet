@@ -17,12 +17,7 @@ pub fn Outbox.new() -> Outbox { Outbox {} }
 // date.
 pub fn Outbox.add(edit self, text: Str) {
   if @is_last { return }
-  if not @has_room_for(text) and @seated_lines.pop() is some(latest) {
-    start = latest.start - @seated_lines.sum(span => span.size)
-    @drop_seated_lines()
-    @seated_lines.push(Span { ..latest, start })
-  }
-
+  if not @has_room_for(text) { @keep_only_latest_seated_line() }
   @is_last = not @has_room_for(text)
   @add_line(if @is_last { wording.too_far_behind } else { text })
 }
@@ -44,6 +39,16 @@ fn Outbox.has_room_for(self, text: Str) -> Bool { @text.size + text.size <= max_
 fn Outbox.add_line(edit self, text: Str) {
   @text.add(text)
   @text.push('\n')
+}
+
+// The latest gives the party as it stands, so the guest still needs it.
+fn Outbox.keep_only_latest_seated_line(edit self) {
+  latest = @seated_lines.pop() else return
+  dropped_size = @seated_lines.sum(span => span.size)
+  @drop_seated_lines()
+
+  // All that was dropped came before it in the text.
+  @seated_lines.push(Span { ..latest, start: latest.start - dropped_size })
 }
 
 fn Outbox.drop_seated_lines(edit self) {
