@@ -41,6 +41,10 @@ pub fn Dinner.new(party: [Player], edit rng: Rng, now: MonotonicTime) -> Dinner 
 
   var diners = party.map(player => Diner { name: player.name, guest: player.guest })
   for name in house.names {
+    invariant every guest: GuestId {
+      diners.any(diner => diner.guest == guest) == party.any(player => player.guest == guest)
+    }
+
     if diners.size < seat_count and not party.any(player => player.name == name) {
       diners.push(Diner { name, guest: none })
     }

@@ -223,10 +223,23 @@ fn Hall.serve(edit self, edit tx: Tx, venue: Venue) {
 
   var rng = random.new(Random.bytes(8).load_le64(0))
   dinner = Dinner.new(diners, edit rng, Clock.monotonic())
+
+  // Each of the party is now at the dinner or among the others, and nobody else is in either.
+  prove every guest: GuestId {
+    dinner.has_guest(guest)
+      == (is_in_party(@guests, guest, venue) and (is_full or @guests.get(guest)?.is_ready == true))
+  }
+
+  prove every guest: GuestId {
+    seats_of(guest, others) == if dinner.has_guest(guest) { 0 } else { seats_of(guest, party) }
+  }
+
+  prove if is_full { dinner.has_five_people() }
   if others.is_empty() { @parties.remove(venue) } else { @parties.put(venue, others) }
   @last_id += 1
   id = DinnerId(@last_id)
   place_all(edit @guests, dinner.guests(), :dining(id))
+  prove has_one_seat_each(@parties, @guests)
   @deliver(edit tx, dinner.opening())
   @dinners.put(id, dinner)
   @announce_party(edit tx, venue)
