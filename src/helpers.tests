@@ -75,6 +75,19 @@ pub fn seated(names: Str, missing: Int, at: Str = "", ready: Str = "") -> Text {
 
 pub const say_again = "Say 'start' again to begin without those who aren't ready.\n"
 
+pub const whole_menu = """
+  The menu:
+    spaghetti needs 2 forks, and earns 4
+    trifle needs 1 fork and 1 spoon, and earns 4
+    sorbet needs 2 spoons, and earns 5
+    lobster needs 1 fork and 1 nutcracker, and earns 5
+    coconut needs 1 spoon and 1 nutcracker, and earns 5
+    fondue needs 2 forks and 1 spoon, and earns 8
+    crab needs 2 forks and 1 nutcracker, and earns 9
+    paella needs 1 fork, 1 spoon and 1 nutcracker, and earns 9
+
+  """
+
 // One diner in a scene, such as "  Bob (you)  20 tokens  holds 1 fork".
 pub data Row { name: Text, tokens: Int, hand: Text }
 

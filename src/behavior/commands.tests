@@ -1,12 +1,12 @@
 // Sending lines: what counts as a command, how long a line may be, and the help.
 import server/scenarios { write_bytes }
-import /src/helpers { enter, five, receive, say_again, seated, send, with_server }
+import /src/helpers { enter, five, receive, say_again, seated, send, whole_menu, with_server }
 
 test "a visitor is welcomed, survives a typo, reads the menu and quits" with scenarios {
   with_server(() => {
     expect receive("ann").starts_with("Welcome to Philosophers at Dinner.")
     expect send("ann", "mneu\n").starts_with("Sorry, that isn't a command.")
-    expect send("ann", "menu\r\n").contains("  sorbet needs 2 spoons, and earns 5\n")
+    expect send("ann", "menu\r\n") == whole_menu
 
     reply = write_bytes("ann", "quit\nmenu\n", 1s)
     expect reply.bytes() == "Goodbye.\n"

@@ -3,10 +3,9 @@ import random
 import shared_state { Tx }
 import server/scenarios { close, wait, write_bytes }
 import /src/hall { empty_hall }
-import /src/helpers { receive, seated, send, with_server }
+import /src/helpers { receive, seated, send, whole_menu, with_server }
 import /src/outbox { Outbox, max_outbox_size }
 import /src/talk { say }
-import /src/wording
 
 test "other people's coming and going doesn't cost a slow reader her seat" with scenarios {
   with_server(() => {
@@ -86,7 +85,7 @@ test "a player who is far behind gets her reply, and then her dinner" with scena
     _ = send("ann", "join ann\n")
     churn = "join bob\nstart\njoin bob elm\n".repeat(100)
     for _ in 0..8 { _ = send("bob", churn) }
-    expect send("ann", "menu\n").count("{wording.whole_menu()}\n") == 1
+    expect send("ann", "menu\n").count(whole_menu) == 1
 
     for _ in 0..8 { _ = send("bob", churn) }
     for name in ["bob", "cy", "di", "ed"] { _ = send(name, "join {name}\n") }
