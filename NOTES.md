@@ -36,6 +36,7 @@ These are the ones that neither SPEC.md nor README.md gives.
 - A diner can go into debt, so waiting and jamming always cost something. A tie is a shared win.
 - A jam names everyone who is stuck, including a diner with empty hands who is queuing behind it.
   Diners whose cards already doom them aren't named until the last of them has joined a queue.
+- A diner in a queue who is handed their utensil before their turn has an ordinary one.
 - A move gets the first refusal that applies: it's ill-formed, the player isn't at a dinner, it's
   out of turn, it's the wrong kind for being in or out of a queue, it's a gift to nobody else at the
   dinner, a card or utensils rule it out, or it's a gift that would jump a queue. So `request knife`

@@ -102,8 +102,8 @@ that accepts nothing of what it's sent for a minute is disconnected, even if it'
 slowly.
 
 ## What's proved
-`stet prove` proves these rules for every possible game. The proofs are about the game's rules and
-the messages that are prepared for each player, and the next section says where they stop.
+The compiler proves these for every possible game. The proofs are about the game's rules and the
+messages that are prepared for each player, and the next section says where they stop.
 
 **Utensils and jams** (src/supply.stet, src/cutlery.stet, src/jam_verdict.stet, src/board.stet)
 - Every utensil is on the table or in exactly one hand, and nobody queues for one on the table.

@@ -85,6 +85,8 @@ pub fn Dinner.play(
 
   seat = @seat_of(guest)
   if @resolve(spoken) is some(move) { return @play_seat(seat, move, now) }
+
+  // As with any gift, being out of turn or in a queue is the first thing wrong with it.
   fail (@game.view(seat).turn_refusal(is_queue_move: false) else Refusal.no_such_diner)
 }
 
