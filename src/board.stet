@@ -197,6 +197,9 @@ pub fn Board.wait(edit self, seat: Seat) -> Outcome {
 
   claim describes(result, old @cutlery, @cutlery, seat)
   claim @cutlery == old @cutlery
+  claim every other in 0..seat_count {
+    @has_waited[other] == (other == seat or (old @has_waited)[other])
+  }
 
   // The rule has two halves. Each other holder collects one token, and nobody else collects any.
   claim result is :waited(awaited, _) and every other in 0..seat_count {
